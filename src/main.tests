@@ -1,11 +1,14 @@
 // These tests run the real server on a simulated network, disk and clock.
+import json
 import tasks
 import server/access_test { Customer }
 import server/request_search
 import server/scenarios {
   Reply, TestClient, anonymous, as_user, day, kill, start, stored_rows, wait,
 }
+import server/two_worlds
 import ./samples { scan_json }
+import ./scan { Scan }
 
 fn with_server(scenario: fn()) { scenarios.run(main, scenario) }
 
@@ -31,7 +34,7 @@ test "a plan is saved once for each idempotency key, and survives a crash" with 
 
     kill()
     start([])
-    expect stored_rows("plans").size == 1
+    expect ann.get("/plans").int_at("plans.size") == 1
   })
 }
 
@@ -58,6 +61,42 @@ test "a scan that makes no sense is refused, and isn't saved" with scenarios {
   })
 }
 
+test "a user reads back their scan, and nobody else can read or delete it" with scenarios {
+  with_server(() => {
+    (ann, bo) = (sign_up("ann"), sign_up("bo"))
+    saved = save_plan(ann)
+    path = "/plans/{saved.text_at("id")}"
+    expect bo.get(path).status() == 404 and bo.delete(path).status() == 404
+    expect bo.get("/plans").int_at("plans.size") == 0
+    expect ann.get(path).body == saved.body
+    expect json.decode<Scan>(saved.json_at("scan")) == samples.sample_scan()
+  })
+}
+
+test "plans are listed in pages, newest first" with scenarios {
+  with_server(() => {
+    ann = sign_up("ann")
+    for name in ["a", "b", "c"] { _ = save_plan(ann, name) }
+
+    first = ann.get("/plans?limit=2")
+    expect first.text_at("plans.0.name") == "c" and first.text_at("plans.1.name") == "b"
+    second = ann.get("/plans?limit=2&from={first.text_at("next")}")
+    expect second.int_at("plans.size") == 1 and second.text_at("plans.0.name") == "a"
+    expect second.json_at("next") == "null"
+  })
+}
+
+// With `only: []` there are no faults, and just the order of the server's tasks changes.
+test "when two requests delete the same plan, only one succeeds" with scenarios {
+  with_server(() => {
+    ann = sign_up("ann")
+    path = "/plans/{save_plan(ann).text_at("id")}"
+    statuses = simulate(only: [], () => tasks.map_index(2, _ => ann.delete(path).status()))
+    expect statuses.has(204) and statuses.has(404)
+    expect ann.get(path).status() == 404
+  })
+}
+
 fn save_with_key(client: TestClient, i: Int) -> Reply {
   save_plan(client.with_header("idempotency-key", "key-{i}"))
 }
@@ -81,7 +120,7 @@ test "whatever fails, an acknowledged plan is kept and a retry doesn't save it t
   })
 }
 
-// Each user is a customer of their own. The next two tests find each route by themselves.
+// Each user is a customer of their own. The next three tests find each route by themselves.
 fn set_up_customer(name: Str) -> Customer {
   (owner, spare) = (sign_up(name), log_in(name))
   expect save_plan(owner, "{name}'s slide").status() == 201
@@ -97,6 +136,15 @@ test "each route keeps users apart" with scenarios {
 // a panic or gets a 500.
 test "no sequence of requests breaks a rule" (seed: request_search.Seed) with scenarios {
   request_search.run(with_server, seed, set_up_customer)
+}
+
+// This runs in two worlds, and Ann saves her plan in only one. Then Bo and a guest try every
+// route, and the test fails if they're sent anything different.
+test "nobody else can tell that Ann has a plan" with scenarios {
+  two_worlds.run(with_server, worlds => {
+    (ann, bo) = (set_up_customer("ann").people[0], set_up_customer("bo").people[0])
+    _ = worlds.secretly(owner: ann, outsiders: [bo, anonymous()], () => save_plan(ann, "secret"))
+  })
 }
 
 test "an old session needs the password to delete the account" with scenarios {

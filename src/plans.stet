@@ -7,7 +7,12 @@ import ./access
 import ./scan { Scan }
 import ./state { database, PlanName, SavedPlan }
 
-pub fn add_routes(edit router: http.Router<Text>) { router.write("POST /plans", create) }
+pub fn add_routes(edit router: http.Router<Text>) {
+  router.write("POST /plans", create)
+  router.read("GET /plans", list)
+  router.read("GET /plans/:id", show)
+  router.write("DELETE /plans/:id", delete)
+}
 
 data NewPlan is Json { name: PlanName, scan: Scan }
 data PlanResponse is Json { id: Text, name: Text, created_at: Moment, scan: Scan }
@@ -23,5 +28,39 @@ fn create(caller: SignedIn<Text>, request: Request, new: NewPlan) -> Response {
     saved = SavedPlan { name: new.name, created_at: tx.now, scan: new.scan }
     state.plans.insert(viewer.key(id), Private(tx.user_id, saved))
     Created(describe(id, saved)).respond()
+  })
+}
+
+type PageSize = Int where 1 <= it <= 200
+data PageQuery is http.Query { from: Text = "", limit: PageSize = 50 }
+
+data ListedPlan { id: Text, name: Text, created_at: Moment }
+data PlansResponse { plans: List<ListedPlan>, next: Text? }
+PlansResponse is Json { writes_null = true }
+
+// Lists the newest first.
+fn list(caller: SignedIn<Text>, request: Request, query: PageQuery) -> PlansResponse {
+  database.read(request, state => {
+    viewer = access.viewer_for(caller)
+    rows = state.plans.all().under(viewer.user_id()).reversed()
+    page = rows.page(query.from, query.limit, ((_, id), stored) => {
+      saved = try access.read_plan(viewer, stored)
+      ListedPlan { id, name: saved.name, created_at: saved.created_at }
+    })
+
+    PlansResponse { plans: page.items, next: page.next }
+  })
+}
+
+fn show(caller: SignedIn<Text>, id: Str) -> PlanResponse {
+  describe(id, access.plan(database.state(), access.viewer_for(caller), id))
+}
+
+fn delete(caller: SignedIn<Text>, request: Request, id: Str) -> Response {
+  database.write(request, caller, (state, tx) => {
+    viewer = access.writer_for(tx)
+    _ = access.plan(state, viewer, id)  // This fails unless the viewer has such a plan.
+    state.plans.remove(viewer.key(id))
+    http.empty(204)
   })
 }
