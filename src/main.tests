@@ -61,6 +61,20 @@ test "a scan that makes no sense is refused, and isn't saved" with scenarios {
   })
 }
 
+test "a plan says how many tiles it takes, and too many are refused" with scenarios {
+  with_server(() => {
+    ann = sign_up("ann")
+    saved = save_plan(ann)
+    expect saved.int_at("rows") == 2 and saved.int_at("columns") == 3
+    expect saved.int_at("tile_count") == 6
+
+    huge = scan_json.replace(`"width":280,"height":150`, `"width":100000,"height":100000`)
+    refused = save_plan(ann, scan: huge)
+    expect refused.status() == 422 and refused.text_at("error") == "too_many_tiles"
+    expect ann.get("/plans").int_at("plans.size") == 1
+  })
+}
+
 test "a user reads back their scan, and nobody else can read or delete it" with scenarios {
   with_server(() => {
     (ann, bo) = (sign_up("ann"), sign_up("bo"))

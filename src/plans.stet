@@ -1,9 +1,11 @@
 // The routes for each user's saved plans.
+import error
 import json { Json }
 import server/http { Created, Reply, Request, Response, SignedIn }
 import server/private_rows { Private }
 import server/verbs { Verbs }
 import ./access
+import ./grid
 import ./scan { Scan }
 import ./state { database, PlanName, SavedPlan }
 
@@ -15,10 +17,29 @@ pub fn add_routes(edit router: http.Router<Text>) {
 }
 
 data NewPlan is Json { name: PlanName, scan: Scan }
-data PlanResponse is Json { id: Text, name: Text, created_at: Moment, scan: Scan }
 
+data PlanResponse is Json {
+  id: Text,
+  name: Text,
+  created_at: Moment,
+  scan: Scan,
+  rows: Int,
+  columns: Int,
+  tile_count: Int,
+}
+
+// Fails with 422 if the scan can't be planned.
 fn describe(id: Str, saved: SavedPlan) -> PlanResponse {
-  PlanResponse { id, name: saved.name, created_at: saved.created_at, scan: saved.scan }
+  layout = grid.lay_out(saved.scan) else fail error.new(422, code: "too_many_tiles")
+  PlanResponse {
+    id,
+    name: saved.name,
+    created_at: saved.created_at,
+    scan: saved.scan,
+    rows: layout.rows.count,
+    columns: layout.columns.count,
+    tile_count: layout.tile_count(),
+  }
 }
 
 fn create(caller: SignedIn<Text>, request: Request, new: NewPlan) -> Response {

@@ -1,12 +1,15 @@
 // What a user asks for. Every number is in micrometres, and is kept exactly, to the nanometre.
 import json { Json }
 
-pub type Microns = Decimal(3)
+// A user gives three decimal places at most. The fourth is for a tile's centre, which can fall on
+// half a nanometre.
+pub type Microns = Decimal(4)
+type Measured = Microns where it.units % 10 == 0, "must have at most 3 decimal places"
 
 // A metre is more than any stage travels, and keeps the planner's arithmetic in range.
-pub type Coordinate = Microns where -1_000_000 <= it <= 1_000_000
-pub type Length = Microns where 0.001 <= it <= 1_000_000
-pub type Overlap = Microns where 0 <= it <= 1_000_000
+pub type Coordinate = Measured where -1_000_000 <= it <= 1_000_000
+pub type Length = Measured where 0.001 <= it <= 1_000_000
+pub type Overlap = Measured where 0 <= it <= 1_000_000
 
 // (x, y) is the corner with the lowest coordinates.
 pub data Region { x: Coordinate, y: Coordinate, width: Length, height: Length }
