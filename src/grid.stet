@@ -1,5 +1,6 @@
-// Lays a grid of tiles over a region.
+// Lays a grid of tiles over a region, and puts them in order.
 import ./scan { Coordinate, Length, Microns, Overlap, Scan }
+import ./stage { Vector }
 
 pub const max_tiles = 250_000
 
@@ -29,3 +30,22 @@ pub fn lay_out(scan: Scan) -> Grid? {
 }
 
 pub fn Grid.tile_count(self) -> Int { @rows.count * @columns.count }
+
+pub data Cell { row: Int, column: Int }
+
+// Serpentine order: x rises along the first row, falls along the second, and so on.
+pub fn Grid.cell_at(self, index: Int) -> Cell {
+  require 0 <= index < @tile_count()
+
+  (row, along) = (index / @columns.count, index % @columns.count)
+  Cell { row, column: if row % 2 == 0 { along } else { @columns.count - 1 - along } }
+}
+
+pub fn Grid.centre_of(self, cell: Cell) -> (Microns, Microns) {
+  require 0 <= cell.row < @rows.count, 0 <= cell.column < @columns.count
+
+  first = stage.vector_of(@columns.first, @rows.first)
+  step = stage.vector_of(@columns.step, @rows.step)
+  centre = first + step * Vector { x: F64(cell.column), y: F64(cell.row) }
+  (stage.nearest_microns(centre.x), stage.nearest_microns(centre.y))
+}

@@ -75,6 +75,21 @@ test "a plan says how many tiles it takes, and too many are refused" with scenar
   })
 }
 
+test "a rerun gives the same tiles, even after a restart" with scenarios {
+  with_server(() => {
+    ann = sign_up("ann")
+    path = "/plans/{save_plan(ann).text_at("id")}/tiles"
+    first = ann.get(path)
+    expect first.int_at("tiles.size") == 6
+    expect first.json_at("tiles.3") == `{"row":1,"column":2,"x":230.0000,"y":110.0000}`
+
+    kill()
+    start([])
+    expect ann.get(path).body == first.body
+    expect sign_up("bo").get(path).status() == 404
+  })
+}
+
 test "a user reads back their scan, and nobody else can read or delete it" with scenarios {
   with_server(() => {
     (ann, bo) = (sign_up("ann"), sign_up("bo"))

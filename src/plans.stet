@@ -5,7 +5,8 @@ import server/http { Created, Reply, Request, Response, SignedIn }
 import server/private_rows { Private }
 import server/verbs { Verbs }
 import ./access
-import ./grid
+import ./grid { max_tiles }
+import ./planner
 import ./scan { Scan }
 import ./state { database, PlanName, SavedPlan }
 
@@ -13,6 +14,7 @@ pub fn add_routes(edit router: http.Router<Text>) {
   router.write("POST /plans", create)
   router.read("GET /plans", list)
   router.read("GET /plans/:id", show)
+  router.read("GET /plans/:id/tiles", run)
   router.write("DELETE /plans/:id", delete)
 }
 
@@ -28,9 +30,16 @@ data PlanResponse is Json {
   tile_count: Int,
 }
 
+fn refusal_error(refusal: planner.Refusal) -> error.Error {
+  match refusal {
+    :too_many_tiles =>
+      error.new(422, "A plan can have at most {max_tiles} tiles.", code: "too_many_tiles")
+  }
+}
+
 // Fails with 422 if the scan can't be planned.
 fn describe(id: Str, saved: SavedPlan) -> PlanResponse {
-  layout = grid.lay_out(saved.scan) else fail error.new(422, code: "too_many_tiles")
+  layout = planner.outline(saved.scan) catch refusal { fail refusal_error(refusal) }
   PlanResponse {
     id,
     name: saved.name,
@@ -75,6 +84,20 @@ fn list(caller: SignedIn<Text>, request: Request, query: PageQuery) -> PlansResp
 
 fn show(caller: SignedIn<Text>, id: Str) -> PlanResponse {
   describe(id, access.plan(database.state(), access.viewer_for(caller), id))
+}
+
+data RunResponse is Json { name: Text, rows: Int, columns: Int, tiles: List<planner.Tile> }
+
+// A large plan is many megabytes of JSON, so other requests are served while it's worked out.
+fn run(caller: SignedIn<Text>, request: Request, id: Str) -> Response {
+  saved = access.plan(database.state(), access.viewer_for(caller), id)
+  body = request.compute(() => {
+    planned = planner.run(saved.scan) catch _ { panic("only a scan that can be planned is saved") }
+    planner.Run { rows, columns, tiles } = take planned
+    json.encode(RunResponse { name: saved.name, rows, columns, tiles })
+  })
+
+  http.json(200, body)
 }
 
 fn delete(caller: SignedIn<Text>, request: Request, id: Str) -> Response {

@@ -1,0 +1,67 @@
+import ./samples { sample_scan }
+import ./scan { FieldOfView, Region }
+
+fn positions(scan: Scan) -> List<(Microns, Microns)> {
+  run(scan).tiles.map(tile => (tile.x, tile.y))
+}
+
+fn over(region: Region) -> Scan { Scan { ..sample_scan(), region } }
+
+test "the stage turns back at the end of each row" {
+  expect positions(sample_scan())
+    == [(50, 40), (140, 40), (230, 40), (230, 110), (140, 110), (50, 110)]
+}
+
+test "a scan may have one column, one row or one tile" {
+  expect positions(over(Region { x: 0, y: 0, width: 10, height: 220 }))
+    == [(5, 40), (5, 110), (5, 180)]
+  expect positions(over(Region { x: -190, y: 0, width: 190, height: 2 })) == [(-140, 1), (-50, 1)]
+  expect positions(over(Region { x: 0, y: 0, width: 0.001, height: 1 })) == [(0.0005, 0.5)]
+}
+
+type Few = Int where 1 <= it <= 14
+type Place = Int where -1_000_000_000 <= it <= 1_000_000_000
+
+fn nanometres(count: Int) -> Microns { Microns.units(count * 10) }
+
+// The spec's four rules, checked by brute force on regions a few nanometres wide.
+test "tiles cover the region, overlap, and follow each other by one step" (
+  x: Place,
+  y: Place,
+  width: Few,
+  height: Few,
+  step_x: Few,
+  step_y: Few,
+  shared: Few,
+) {
+  overlap = nanometres(shared - 1)
+  field = FieldOfView { width: nanometres(step_x) + overlap, height: nanometres(step_y) + overlap }
+  region = Region {
+    x: nanometres(x),
+    y: nanometres(y),
+    width: nanometres(width),
+    height: nanometres(height),
+  }
+
+  planned = run(Scan { ..sample_scan(), region, field_of_view: field, overlap })
+  tiles = planned.tiles
+
+  expect tiles.size == planned.rows * planned.columns
+  expect Set.of(tiles.map(tile => (tile.x, tile.y))).size == tiles.size
+
+  // Edges fall on half nanometres, so a gap would hold one of these points.
+  for across in 0..=width * 10 by 2 {
+    for up in 0..=height * 10 by 2 {
+      (point_x, point_y) = (region.x + Microns.units(across), region.y + Microns.units(up))
+      expect tiles.any(
+        tile => (tile.x - point_x).abs() * 2 <= field.width
+          and (tile.y - point_y).abs() * 2 <= field.height
+      )
+    }
+  }
+
+  for i in 1..tiles.size {
+    moved = ((tiles[i].x - tiles[i - 1].x).abs(), (tiles[i].y - tiles[i - 1].y).abs())
+    expect moved == (field.width - overlap, 0) or moved == (0, field.height - overlap)
+  }
+}
