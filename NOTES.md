@@ -7,7 +7,8 @@
   was remounted, the user sends the saved scan with new points, which makes a new plan.
 - **What are the instrument's limits of travel?** The spec gives none, so a plan isn't checked
   against them. Focus points that are bunched together, or nearly in a line, can give heights far
-  from any that were measured. Only a plane steeper than 45° along an axis is refused.
+  from any that were measured. So a plan gives its lowest and highest focus height for the user
+  to check, and is refused only if one is beyond a metre.
 - **May the manager see users' plans?** The spec doesn't say so, so they may not.
 
 ## Rules that must always hold

@@ -75,13 +75,31 @@ test "a plan says how many tiles it takes, and too many are refused" with scenar
   })
 }
 
+test "a plan gives its range of focus heights, and is refused if it has none" with scenarios {
+  with_server(() => {
+    ann = sign_up("ann")
+    saved = save_plan(ann)
+    expect saved.json_at("lowest_z") == "48.3000" and saved.json_at("highest_z") == "51.5000"
+
+    for (point, code) in [
+      (`"x":100,"y":0`, "focus_points_in_line"),
+      (`"x":-1000000,"y":0.001`, "focus_out_of_range"),
+    ] {
+      refused = save_plan(ann, scan: scan_json.replace(`"x":0,"y":100`, point))
+      expect refused.status() == 422 and refused.text_at("error") == code
+    }
+
+    expect ann.get("/plans").int_at("plans.size") == 1
+  })
+}
+
 test "a rerun gives the same tiles, even after a restart" with scenarios {
   with_server(() => {
     ann = sign_up("ann")
     path = "/plans/{save_plan(ann).text_at("id")}/tiles"
     first = ann.get(path)
     expect first.int_at("tiles.size") == 6
-    expect first.json_at("tiles.3") == `{"row":1,"column":2,"x":230.0000,"y":110.0000}`
+    expect first.json_at("tiles.3") == `{"row":1,"column":2,"x":230.0000,"y":110.0000,"z":50.1000}`
 
     kill()
     start([])

@@ -1,5 +1,5 @@
 import ./samples { sample_scan }
-import ./scan { FieldOfView, Region }
+import ./scan { FieldOfView, FocusPoint, Region }
 
 fn positions(scan: Scan) -> List<(Microns, Microns)> {
   run(scan).tiles.map(tile => (tile.x, tile.y))
@@ -17,6 +17,33 @@ test "a scan may have one column, one row or one tile" {
     == [(5, 40), (5, 110), (5, 180)]
   expect positions(over(Region { x: -190, y: 0, width: 190, height: 2 })) == [(-140, 1), (-50, 1)]
   expect positions(over(Region { x: 0, y: 0, width: 0.001, height: 1 })) == [(0.0005, 0.5)]
+}
+
+test "each tile is focused at its centre" {
+  expect run(sample_scan()).tiles.map(tile => tile.z) == [49.7, 50.6, 51.5, 50.1, 49.2, 48.3]
+}
+
+// The steeper of these put a corner out of range.
+type Slope = Int where -6000 <= it <= 6000
+
+test "an outline agrees with the run, and refuses the same scans" (along_x: Slope, along_y: Slope) {
+  scan = Scan {
+    ..sample_scan(),
+    focus_points: [
+      FocusPoint { x: 0, y: 0, z: 0 },
+      FocusPoint { x: 1, y: 0, z: Microns(along_x) },
+      FocusPoint { x: 0, y: 1, z: Microns(along_y) },
+    ],
+  }
+
+  planned = run(scan) catch refusal {
+    expect outline(scan) fails refusal
+    return
+  }
+
+  heights = planned.tiles.map(tile => tile.z).sorted()
+  expect outline(scan)
+    == Outline { rows: 2, columns: 3, lowest_z: heights[0], highest_z: heights[5] }
 }
 
 type Few = Int where 1 <= it <= 14

@@ -5,6 +5,7 @@ import server/http { Created, Reply, Request, Response, SignedIn }
 import server/private_rows { Private }
 import server/verbs { Verbs }
 import ./access
+import ./focus { Height }
 import ./grid { max_tiles }
 import ./planner
 import ./scan { Scan }
@@ -28,26 +29,34 @@ data PlanResponse is Json {
   rows: Int,
   columns: Int,
   tile_count: Int,
+  lowest_z: Height,
+  highest_z: Height,
 }
 
 fn refusal_error(refusal: planner.Refusal) -> error.Error {
   match refusal {
     :too_many_tiles =>
       error.new(422, "A plan can have at most {max_tiles} tiles.", code: "too_many_tiles")
+    :focus_points_in_line =>
+      error.new(422, "The focus points can't all be in one line.", code: "focus_points_in_line")
+    :focus_out_of_range =>
+      error.new(422, "A tile's focus height would be beyond a metre.", code: "focus_out_of_range")
   }
 }
 
 // Fails with 422 if the scan can't be planned.
 fn describe(id: Str, saved: SavedPlan) -> PlanResponse {
-  layout = planner.outline(saved.scan) catch refusal { fail refusal_error(refusal) }
+  outline = planner.outline(saved.scan) catch refusal { fail refusal_error(refusal) }
   PlanResponse {
     id,
     name: saved.name,
     created_at: saved.created_at,
     scan: saved.scan,
-    rows: layout.rows.count,
-    columns: layout.columns.count,
-    tile_count: layout.tile_count(),
+    rows: outline.rows,
+    columns: outline.columns,
+    tile_count: outline.rows * outline.columns,
+    lowest_z: outline.lowest_z,
+    highest_z: outline.highest_z,
   }
 }
 
