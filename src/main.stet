@@ -2,6 +2,8 @@
 // state.stet has the data, and access.stet says who may see it.
 //
 // What must never happen, and what stops it:
+// - Someone gets in whom the manager didn't add. No route signs anyone up, and the one that invites
+//   takes a `Staff` caller.
 // - Someone reads another user's plan. access.stet's claims refuse that, whichever route tries.
 // - Someone changes another user's plan, or a saved plan is edited. `State.rules` refuses that.
 // - A user's plans are kept after they're removed. `State.remove_member` won't compile until it
@@ -9,14 +11,17 @@
 
 import cores
 import settings
+import smtp
 import system
 import server/auth
 import server/config
 import server/http
+import server/mail
 import server/members
 import server/private_rows
 import server/saved_state
 import ./access
+import ./account_mail
 import ./accounts
 import ./plans
 import ./state { database }
@@ -28,9 +33,10 @@ import ./state { database }
 //   in an index, and `==` can confirm an exact guess.
 claim never uses private_rows.read_as except [access.viewer_for, access.writer_for]
 
-fn add_routes(edit router: http.Router<Text>) {
+fn add_routes(edit router: http.Router<Text>, sender: smtp.Address) {
   accounts.add_routes(edit router)
   plans.add_routes(edit router)
+  router.background(() => account_mail.send_codes(sender))
   router.health("/healthz", () => true)
 }
 
@@ -43,27 +49,36 @@ fn main() {
   system.private_file_modes()  // so that this machine's other users can't read what it saves
   host = settings.host("HOST") else "127.0.0.1"
   port = settings.port("PORT") else 8080
+  sender = account_mail.sender()
 
   http_config = http.Config {
     max_body: 65_536,
+    staff_role: accounts.manager_role,
     logged_params: ["id"],  // The log shows each write's :id, so it mustn't be a secret.
   }
 
   // Check the settings first, since opening the data may upgrade it, and that can't be undone.
   http_config.validate(host)
-  with saved_state.Store = database.open() {
+  _ = account_mail.relay()
+
+  options = saved_state.Options { members: members.Options { names: :confirmed_emails } }
+  with saved_state.Store = database.open(options) {
+    members.add_admin_from_env("MANAGER_EMAIL", "MANAGER_PASSWORD", database, accounts.manager_role)
+
     // Up to four cores serve requests. They share what's provided above, and each has its own
     // copy of anything that's created inside this call.
     cores.each(config.core_count(port), _ => {
-      http.serve(
-        host,
-        port,
-        http_config,
-        sign_in,
-        http.coded_errors,
-        add_routes,
-        store: database.upkeep(),
-      )
+      with mail.Transport = account_mail.relay() {
+        http.serve(
+          host,
+          port,
+          http_config,
+          sign_in,
+          http.coded_errors,
+          router => add_routes(edit router, sender),
+          store: database.upkeep(),
+        )
+      }
     })
   }
 }

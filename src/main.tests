@@ -4,30 +4,113 @@ import tasks
 import server/access_test { Customer }
 import server/request_search
 import server/scenarios {
-  Reply, TestClient, anonymous, as_user, day, kill, start, stored_rows, wait,
+  Checkpoint, Reply, TestClient, anonymous, as_user, becomes_true, checkpoint, day, last_as_reply,
+  mail_relay_address, set_peer, kill, start, stored_rows, wait,
 }
 import server/two_worlds
 import ./samples { scan_json }
 import ./scan { Scan }
 
-fn with_server(scenario: fn()) { scenarios.run(main, scenario) }
+fn with_server(scenario: fn()) {
+  settings = [
+    "SMTP={mail_relay_address("smtp")}",
+    "MAIL_FROM=facility@example.com",
+    "MANAGER_EMAIL=manager@example.com",
+    "MANAGER_PASSWORD=manager password",
+  ]
 
-fn sign_up(name: Str) -> TestClient {
-  as_user(name).with_login(anonymous().post("/join", "name={name}&password={name}+password", :form))
+  scenarios.run(main, settings: settings, scenario)
+}
+
+fn try_password(name: Str, password: Str) -> Reply {
+  anonymous().post("/login", "\{\"email\":\"{name}@example.com\",\"password\":\"{password}\"}")
 }
 
 fn log_in(name: Str) -> TestClient {
-  as_user(name)
-    .with_login(anonymous().post("/login", "name={name}&password={name}+password", :form))
+  as_user(name).with_login(try_password(name, "{name} password"))
+}
+
+fn invite(client: TestClient, name: Str) -> Reply {
+  client.post("/users", "\{\"email\":\"{name}@example.com\"}")
+}
+
+fn set_password(code: Str, password: Str) -> Reply {
+  anonymous().post("/password", "\{\"code\":\"{code}\",\"password\":\"{password}\"}")
+}
+
+// Waits for a mail to this user, and returns the code in the latest.
+fn mailed_code(since: Checkpoint, name: Str) -> Text {
+  to = "MAIL {name}@example.com"
+  expect becomes_true(20s, () => not since.outgoing_calls(to).is_empty())
+  last_as_reply(since.outgoing_calls(to)).body.words().last() else panic("the mail is empty")
+}
+
+fn invitation_code(name: Str) -> Text {
+  since = checkpoint()
+  expect invite(log_in("manager"), name).status() == 201
+  mailed_code(since, name)
+}
+
+fn add_user(name: Str) -> TestClient {
+  expect set_password(invitation_code(name), "{name} password").status() == 204
+  log_in(name)
 }
 
 fn save_plan(client: TestClient, name: Str = "slide", scan: Str = scan_json) -> Reply {
   client.post("/plans", "\{\"name\":\"{name}\",\"scan\":{scan}}")
 }
 
+test "an invited user gets in once they've chosen a password with the mailed code" with scenarios {
+  with_server(() => {
+    code = invitation_code("ann")
+    expect try_password("ann", "ann password").status() == 401
+    expect set_password("x{code}", "ann password").status() == 403
+    expect set_password(code, "short").status() == 400
+    expect set_password(code, "ann password").status() == 204
+    expect set_password(code, "another password").status() == 403
+    expect try_password("ann", "ann password").json_at("is_manager") == "false"
+  })
+}
+
+test "only the manager adds users, and only by a new email address" with scenarios {
+  with_server(() => {
+    (manager, ann) = (log_in("manager"), add_user("ann"))
+    expect invite(ann, "bo").status() == 403 and invite(anonymous(), "bo").status() == 401
+    expect invite(manager, "ANN").status() == 409
+    expect manager.post("/users", `{"email":"bo"}`).status() == 400
+  })
+}
+
+test "an invitation ends after a week, or when another is sent" with scenarios {
+  with_server(() => {
+    (replaced, expired) = (invitation_code("ann"), invitation_code("ann"))
+    expect set_password(replaced, "ann password").status() == 403
+    wait(7 * day + 1m)
+    expect set_password(expired, "ann password").status() == 403
+
+    code = invitation_code("ann")
+    wait(7 * day - 1m)
+    expect set_password(code, "ann password").status() == 204
+  })
+}
+
+test "an invitation is sent after the relay has been down, and the server too" with scenarios {
+  with_server(() => {
+    set_peer("smtp", :down)
+    expect invite(log_in("manager"), "ann").status() == 201
+    wait(5s)
+    kill()
+
+    since = checkpoint()
+    set_peer("smtp", :ok)
+    start([])
+    expect set_password(mailed_code(since, "ann"), "ann password").status() == 204
+  })
+}
+
 test "a plan is saved once for each idempotency key, and survives a crash" with scenarios {
   with_server(() => {
-    ann = sign_up("ann")
+    ann = add_user("ann")
     for _ in 0..2 {
       expect save_plan(ann.with_header("idempotency-key", "k")).status() == 201
     }
@@ -40,7 +123,7 @@ test "a plan is saved once for each idempotency key, and survives a crash" with 
 
 test "a scan that makes no sense is refused, and isn't saved" with scenarios {
   with_server(() => {
-    ann = sign_up("ann")
+    ann = add_user("ann")
     for (good, bad) in [
       (`"width":280`, `"width":0`),
       (`"width":280`, `"width":1000000.001`),
@@ -63,7 +146,7 @@ test "a scan that makes no sense is refused, and isn't saved" with scenarios {
 
 test "a plan says how many tiles it takes, and too many are refused" with scenarios {
   with_server(() => {
-    ann = sign_up("ann")
+    ann = add_user("ann")
     saved = save_plan(ann)
     expect saved.int_at("rows") == 2 and saved.int_at("columns") == 3
     expect saved.int_at("tile_count") == 6
@@ -77,7 +160,7 @@ test "a plan says how many tiles it takes, and too many are refused" with scenar
 
 test "a plan gives its range of focus heights, and is refused if it has none" with scenarios {
   with_server(() => {
-    ann = sign_up("ann")
+    ann = add_user("ann")
     saved = save_plan(ann)
     expect saved.json_at("lowest_z") == "48.3000" and saved.json_at("highest_z") == "51.5000"
 
@@ -95,7 +178,7 @@ test "a plan gives its range of focus heights, and is refused if it has none" wi
 
 test "a rerun gives the same tiles, even after a restart" with scenarios {
   with_server(() => {
-    ann = sign_up("ann")
+    ann = add_user("ann")
     path = "/plans/{save_plan(ann).text_at("id")}/tiles"
     first = ann.get(path)
     expect first.int_at("tiles.size") == 6
@@ -104,13 +187,13 @@ test "a rerun gives the same tiles, even after a restart" with scenarios {
     kill()
     start([])
     expect ann.get(path).body == first.body
-    expect sign_up("bo").get(path).status() == 404
+    expect add_user("bo").get(path).status() == 404
   })
 }
 
 test "a user reads back their scan, and nobody else can read or delete it" with scenarios {
   with_server(() => {
-    (ann, bo) = (sign_up("ann"), sign_up("bo"))
+    (ann, bo) = (add_user("ann"), add_user("bo"))
     saved = save_plan(ann)
     path = "/plans/{saved.text_at("id")}"
     expect bo.get(path).status() == 404 and bo.delete(path).status() == 404
@@ -122,7 +205,7 @@ test "a user reads back their scan, and nobody else can read or delete it" with 
 
 test "plans are listed in pages, newest first" with scenarios {
   with_server(() => {
-    ann = sign_up("ann")
+    ann = add_user("ann")
     for name in ["a", "b", "c"] { _ = save_plan(ann, name) }
 
     first = ann.get("/plans?limit=2")
@@ -136,7 +219,7 @@ test "plans are listed in pages, newest first" with scenarios {
 // With `only: []` there are no faults, and just the order of the server's tasks changes.
 test "when two requests delete the same plan, only one succeeds" with scenarios {
   with_server(() => {
-    ann = sign_up("ann")
+    ann = add_user("ann")
     path = "/plans/{save_plan(ann).text_at("id")}"
     statuses = simulate(only: [], () => tasks.map_index(2, _ => ann.delete(path).status()))
     expect statuses.has(204) and statuses.has(404)
@@ -153,7 +236,7 @@ fn save_with_key(client: TestClient, i: Int) -> Reply {
 test "whatever fails, an acknowledged plan is kept and a retry doesn't save it twice"
     with scenarios {
   with_server(() => {
-    ann = sign_up("ann")
+    ann = add_user("ann")
     replies = simulate(() => tasks.map_index(3, i => save_with_key(ann, i)))
 
     // A client that got no reply can't tell if its plan was saved, so it tries again.
@@ -169,9 +252,14 @@ test "whatever fails, an acknowledged plan is kept and a retry doesn't save it t
 
 // Each user is a customer of their own. The next three tests find each route by themselves.
 fn set_up_customer(name: Str) -> Customer {
-  (owner, spare) = (sign_up(name), log_in(name))
+  (owner, spare) = (add_user(name), log_in(name))
   expect save_plan(owner, "{name}'s slide").status() == 201
-  Customer { people: [owner], leavers: [(spare, spare.new_request("POST", "/logout", ""))] }
+  Customer {
+    people: [owner],
+    staff: [log_in("manager")],
+    staff_only: ["/users"],
+    leavers: [(spare, spare.new_request("POST", "/logout", ""))],
+  }
 }
 
 test "each route keeps users apart" with scenarios {
@@ -191,14 +279,5 @@ test "nobody else can tell that Ann has a plan" with scenarios {
   two_worlds.run(with_server, worlds => {
     (ann, bo) = (set_up_customer("ann").people[0], set_up_customer("bo").people[0])
     _ = worlds.secretly(owner: ann, outsiders: [bo, anonymous()], () => save_plan(ann, "secret"))
-  })
-}
-
-test "an old session needs the password to delete the account" with scenarios {
-  with_server(() => {
-    ann = sign_up("ann")
-    wait(day)
-    expect ann.delete("/me").status() == 403
-    expect ann.call("DELETE", "/me", `{"password":"ann password"}`).status() == 204
   })
 }

@@ -1,0 +1,37 @@
+// Mails the codes with which users choose a password.
+import settings
+import smtp
+import server/mail
+import server/password_reset
+import ./state { database }
+
+// The facility's relay, which may need a login.
+pub fn relay() -> mail.Relay {
+  plain = mail.relay("SMTP")
+  if settings.has("SMTP_LOGIN") { plain.with_login_from_env("SMTP_LOGIN") } else { plain }
+}
+
+pub fn sender() -> smtp.Address {
+  settings.parsed("MAIL_FROM", smtp.Address.parse, "an email address")
+    else fail settings.invalid("MAIL_FROM", "isn't set")
+}
+
+fn how_to_use(code: Str) -> Text {
+  "To choose a password, POST it to /password with this code, which works once.\n\nCode: {code}\n"
+}
+
+fn invitation(code: Str) -> Text? {
+  "You've been added to the microscope tile planner. You have seven days to accept.\n\n"
+    + how_to_use(code)
+}
+
+// Runs until the server stops. A mail that fails is tried again, even after a restart.
+pub fn send_codes(from: smtp.Address) {
+  password_reset.mail_codes(
+    from.as_str(),
+    database,
+    how_to_use,
+    invitation_text: invitation,
+    invitation_subject: "You can now plan microscope scans",
+  )
+}
