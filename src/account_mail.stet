@@ -25,12 +25,18 @@ fn invitation(code: Str) -> Text? {
     + how_to_use(code)
 }
 
+fn reset(code: Str) -> Text {
+  "Someone asked to reset your password for the microscope tile planner. If that wasn't you,\n"
+    + "ignore this mail. If it was, you have an hour.\n\n"
+    + how_to_use(code)
+}
+
 // Runs until the server stops. A mail that fails is tried again, even after a restart.
 pub fn send_codes(from: smtp.Address) {
   password_reset.mail_codes(
     from.as_str(),
     database,
-    how_to_use,
+    reset,
     invitation_text: invitation,
     invitation_subject: "You can now plan microscope scans",
   )

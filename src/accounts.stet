@@ -12,6 +12,7 @@ pub const manager_role = 1
 
 pub fn add_routes(edit router: http.Router<Text>) {
   router.write("POST /users", invite)
+  router.write("POST /password/forgot", forgot_password)
   router.write("POST /logout", log_out)
 
   // These hash a password, so they get a longer time limit.
@@ -43,7 +44,14 @@ fn invite(manager: Staff<Text>, request: Request, new: NewUser) -> Response {
   })
 }
 
-// The library limits the rate of each route here that anyone may call.
+// The library limits the rate of each route here that anyone may call. This one answers the same
+// whether or not the address is a user's.
+fn forgot_password(_: Anyone<NoLimit>, request: Request) -> Response {
+  password_reset.request_code(request, account.text_in(request, "email"), database)
+  http.empty(202)
+}
+
+// Takes the code from an invitation or a reset, and ends the user's sessions.
 fn set_password(_: Anyone<NoLimit>, request: Request) -> Response {
   (code, password) = (account.text_in(request, "code"), account.password_in(request))
   password_reset.finish(request, code, password, database, (_, _) => http.empty(204))

@@ -4,8 +4,9 @@ import tasks
 import server/access_test { Customer }
 import server/request_search
 import server/scenarios {
-  Checkpoint, Reply, TestClient, anonymous, as_user, becomes_true, checkpoint, day, last_as_reply,
-  mail_relay_address, set_peer, kill, start, stored_rows, wait,
+  Checkpoint, Reply, TestClient, anonymous, as_user, becomes_true, checkpoint,
+  count_files_containing, day, last_as_reply, mail_relay_address, set_peer, kill, start,
+  stored_rows, wait,
 }
 import server/two_worlds
 import ./samples { scan_json }
@@ -48,6 +49,16 @@ fn mailed_code(since: Checkpoint, name: Str) -> Text {
 fn invitation_code(name: Str) -> Text {
   since = checkpoint()
   expect invite(log_in("manager"), name).status() == 201
+  mailed_code(since, name)
+}
+
+fn forgot_password(name: Str) -> Reply {
+  anonymous().post("/password/forgot", "\{\"email\":\"{name}@example.com\"}")
+}
+
+fn reset_code(name: Str) -> Text {
+  since = checkpoint()
+  expect forgot_password(name).status() == 202
   mailed_code(since, name)
 }
 
@@ -105,6 +116,65 @@ test "an invitation is sent after the relay has been down, and the server too" w
     set_peer("smtp", :ok)
     start([])
     expect set_password(mailed_code(since, "ann"), "ann password").status() == 204
+  })
+}
+
+test "a reset replaces the password and ends old sessions, and the plans stay" with scenarios {
+  with_server(() => {
+    name = each("ann", "manager")
+    _ = add_user("ann")
+    before = log_in(name)
+    expect save_plan(before).status() == 201
+
+    code = reset_code(name)
+    expect before.get("/plans").status() == 200
+    expect set_password(code, "a new password").status() == 204
+    expect before.get("/plans").status() == 401
+    expect try_password(name, "{name} password").status() == 401
+
+    after = as_user(name).with_login(try_password(name, "a new password"))
+    expect after.get("/plans").int_at("plans.size") == 1
+  })
+}
+
+test "a reset code goes only to its user, and a stranger gets the same answer" with scenarios {
+  with_server(() => {
+    _ = (add_user("ann"), add_user("bo"))
+    since = checkpoint()
+    (known, unknown) = (forgot_password("ann"), forgot_password("stranger"))
+    expect known.status() == unknown.status() and known.body == unknown.body
+
+    code = mailed_code(since, "ann")
+    expect forgot_password("ann").status() == 202  // It's too soon for another mail.
+    wait(5m)
+    expect since.outgoing_calls("MAIL").size == 1
+    expect since.places_reached(code) == [:mail("ann@example.com")]
+    expect count_files_containing(code) == 0
+  })
+}
+
+test "a reset code ends after an hour" with scenarios {
+  with_server(() => {
+    _ = add_user("ann")
+    code = reset_code("ann")
+    wait(61m)
+    expect set_password(code, "a new password").status() == 403
+    expect try_password("ann", "ann password").status() == 200
+  })
+}
+
+test "when two requests use the same code, only one sets the password" with scenarios {
+  with_server(() => {
+    _ = add_user("ann")
+    code = reset_code("ann")
+    statuses = simulate(only: [], () => {
+      tasks.map_index(2, i => set_password(code, "new password {i}").status())
+    })
+
+    expect statuses.sorted() == [204, 403]
+    for i, status in statuses {
+      expect (try_password("ann", "new password {i}").status() == 200) == (status == 204)
+    }
   })
 }
 
@@ -254,6 +324,10 @@ test "whatever fails, an acknowledged plan is kept and a retry doesn't save it t
 fn set_up_customer(name: Str) -> Customer {
   (owner, spare) = (add_user(name), log_in(name))
   expect save_plan(owner, "{name}'s slide").status() == 201
+
+  // The password is too short, so this leaves a code that the search can still use.
+  expect set_password(reset_code(name), "short").status() == 400
+
   Customer {
     people: [owner],
     staff: [log_in("manager")],
