@@ -6,12 +6,15 @@ import server/http { Anyone, Created, NoLimit, Request, Response, SignedIn, Staf
 import server/members { Member }
 import server/password_reset
 import server/verbs { Verbs }
+import ./paging { PageQuery }
 import ./state { database, State }
 
 pub const manager_role = 1
 
 pub fn add_routes(edit router: http.Router<Text>) {
   router.write("POST /users", invite)
+  router.read("GET /users", list)
+  router.write("DELETE /users/:id", remove)
   router.write("POST /password/forgot", forgot_password)
   router.write("POST /logout", log_out)
 
@@ -41,6 +44,22 @@ fn invite(manager: Staff<Text>, request: Request, new: NewUser) -> Response {
   database.write(request, manager, (_, tx) => {
     member = password_reset.invite(edit tx, new.email, members.as_staff(manager), database)
     Created(user_of(member)).respond()
+  })
+}
+
+data UsersResponse { users: List<User>, next: Text? }
+UsersResponse is Json { writes_null = true }
+
+fn list(_: Staff<Text>, query: PageQuery) -> UsersResponse {
+  page = database.members().list(query.from, query.limit)
+  UsersResponse { users: page.items.map(user_of), next: page.next }
+}
+
+// This also withdraws an invitation, such as one that went to the wrong address.
+fn remove(manager: Staff<Text>, request: Request, id: Str) -> Response {
+  database.write(request, manager, (_, tx) => {
+    members.remove_account(edit tx, id, members.as_staff(manager), database)
+    http.empty(204)
   })
 }
 

@@ -178,6 +178,50 @@ test "when two requests use the same code, only one sets the password" with scen
   })
 }
 
+test "the manager lists users in pages, and sees who has yet to accept" with scenarios {
+  with_server(() => {
+    (manager, ann) = (log_in("manager"), add_user("ann"))
+    _ = invite(manager, "bo")
+    expect ann.get("/users").status() == 403
+
+    first = manager.get("/users?limit=2")
+    expect first.json_at("users.0.is_manager") == "true"
+    expect first.json_at("users.1.has_password") == "true"
+    second = manager.get("/users?limit=2&from={first.text_at("next")}")
+    expect second.text_at("users.0.email") == "bo@example.com"
+    expect second.json_at("users.0.has_password") == "false" and second.json_at("next") == "null"
+  })
+}
+
+fn user_path(manager: TestClient, position: Int) -> Text {
+  "/users/{manager.get("/users").text_at("users.{position}.id")}"
+}
+
+test "a removed user can't get back in, and their plans are deleted" with scenarios {
+  with_server(() => {
+    (manager, ann, bo) = (log_in("manager"), add_user("ann"), add_user("bo"))
+    _ = (save_plan(ann), save_plan(bo))
+    (code, path) = (reset_code("ann"), user_path(manager, 1))
+    expect bo.delete(path).status() == 403
+    expect manager.delete(path).status() == 204 and manager.delete(path).status() == 404
+
+    expect ann.get("/plans").status() == 401
+    expect try_password("ann", "ann password").status() == 401
+    expect set_password(code, "a new password").status() == 403
+    expect becomes_true(1m, () => stored_rows("plans").size == 1)
+    expect bo.get("/plans").int_at("plans.size") == 1
+  })
+}
+
+test "the manager can withdraw an invitation, and can't remove themselves" with scenarios {
+  with_server(() => {
+    (manager, code) = (log_in("manager"), invitation_code("typo"))
+    expect manager.delete(user_path(manager, 1)).status() == 204
+    expect set_password(code, "typo password").status() == 403
+    expect manager.delete(user_path(manager, 0)).status() == 403
+  })
+}
+
 test "a plan is saved once for each idempotency key, and survives a crash" with scenarios {
   with_server(() => {
     ann = add_user("ann")
@@ -331,7 +375,7 @@ fn set_up_customer(name: Str) -> Customer {
   Customer {
     people: [owner],
     staff: [log_in("manager")],
-    staff_only: ["/users"],
+    staff_only: ["/users", "/users/*"],
     leavers: [(spare, spare.new_request("POST", "/logout", ""))],
   }
 }

@@ -7,6 +7,7 @@ import server/verbs { Verbs }
 import ./access
 import ./focus { Height }
 import ./grid { max_tiles }
+import ./paging { PageQuery }
 import ./planner
 import ./scan { Scan }
 import ./state { database, PlanName, SavedPlan }
@@ -69,9 +70,6 @@ fn create(caller: SignedIn<Text>, request: Request, new: NewPlan) -> Response {
     Created(describe(id, saved)).respond()
   })
 }
-
-type PageSize = Int where 1 <= it <= 200
-data PageQuery is http.Query { from: Text = "", limit: PageSize = 50 }
 
 data ListedPlan { id: Text, name: Text, created_at: Moment }
 data PlansResponse { plans: List<ListedPlan>, next: Text? }
