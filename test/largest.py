@@ -1,0 +1,103 @@
+#!/usr/bin/env python3
+"""Takes the built server from an invitation to the largest plan, over real sockets and files."""
+import json
+import os
+import subprocess
+import time
+import urllib.request
+from concurrent.futures import ThreadPoolExecutor
+from decimal import Decimal
+
+SIDE = 500  # tiles along each axis, which makes the most that a plan may have
+MANAGER = {"email": "manager@example.com", "password": "the manager's password"}
+ANN = {"email": "ann@example.com", "password": "ann's long password"}
+SETTINGS = {
+    "SMTP": "log",
+    "MAIL_FROM": "facility@example.com",
+    "MANAGER_EMAIL": MANAGER["email"],
+    "MANAGER_PASSWORD": MANAGER["password"],
+}
+
+
+def call(path, body=None, token=None):
+    headers = {"Content-Type": "application/json"}
+    if token:
+        headers["Authorization"] = f"Bearer {token}"
+    data = None if body is None else json.dumps(body).encode()
+    request = urllib.request.Request(os.environ["URL"] + path, data, headers)
+    with urllib.request.urlopen(request, timeout=60) as reply:
+        return reply.read()
+
+
+def logged(marker):
+    """Waits for `marker` in the server's output, and returns the word after it."""
+    for _ in range(600):
+        with open("server.log") as log:
+            _, found, rest = log.read().partition(marker)
+        if found and "\n" in rest:
+            return rest.split()[0].strip('"')
+        time.sleep(0.05)
+    raise TimeoutError(f"the server never printed {marker!r}")
+
+
+def start():
+    with open("server.log", "w") as log:
+        return subprocess.Popen(
+            [os.environ["PROGRAM"]], env=os.environ | SETTINGS, stdout=log, stderr=log
+        )
+
+
+def add_ann():
+    call("/users", {"email": ANN["email"]}, json.loads(call("/login", MANAGER))["token"])
+    call("/password", {"code": logged("Code: "), "password": ANN["password"]})
+    return json.loads(call("/login", ANN))["token"]
+
+
+def largest_scan():
+    """200 points, in pairs that lie equally far above and below z = 7 + x / 100 - y / 50."""
+    places = [(x, y) for x in range(-1_000_000, 1, 111_100) for y in range(0, 1_000_001, 111_100)]
+    return {
+        "region": {"x": -1_000_000, "y": 0, "width": 999_600, "height": 999_600},
+        "field_of_view": {"width": 2099, "height": 2099},
+        "overlap": 100,
+        "focus_points": [
+            {"x": x, "y": y, "z": 7 + x // 100 - y // 50 + error}
+            for x, y in places
+            for error in (-3, 3)
+        ],
+    }
+
+
+def check_tiles(body):
+    run = json.loads(body, parse_float=Decimal)
+    assert (run["rows"], run["columns"], len(run["tiles"])) == (SIDE, SIDE, SIDE * SIDE)
+    tiles = iter(run["tiles"])
+    for row in range(SIDE):
+        for column in reversed(range(SIDE)) if row % 2 else range(SIDE):
+            x = Decimal("-998950.5") + 1999 * column
+            y = Decimal("1049.5") + 1999 * row
+            expected = {"row": row, "column": column, "x": x, "y": y, "z": 7 + x / 100 - y / 50}
+            assert next(tiles) == expected, expected
+
+
+server = start()
+try:
+    logged("listening")
+    token = add_ann()
+    plan = json.loads(call("/plans", {"name": "é" * 200, "scan": largest_scan()}, token))
+    path = f"/plans/{plan['id']}/tiles"
+    first = call(path, token=token)
+    check_tiles(first)
+
+    # The plan is really on the disk, and several clients can rerun it at once.
+    server.kill()
+    server.wait()
+    server = start()
+    logged("listening")
+    with ThreadPoolExecutor(4) as pool:
+        assert all(pool.map(lambda _: call(path, token=token) == first, range(4)))
+
+    server.terminate()
+    assert server.wait(30) == 0
+finally:
+    server.kill()
