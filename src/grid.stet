@@ -1,4 +1,6 @@
 // Lays a grid of tiles over a region, and puts them in order.
+part proofs/grid
+
 import ./scan { Coordinate, Length, Microns, Overlap, Scan }
 import ./stage { Vector }
 
@@ -6,6 +8,21 @@ pub const max_tiles = 250_000
 
 // The tiles' centres along one axis are at `first`, `first + step` and so on.
 pub type Axis { pub readonly first: Microns, pub readonly step: Microns, pub readonly count: Int }
+  claim 1 <= @count <= 1_000_000_000 and 0.001 <= @step <= 1_000_000
+  claim -1_000_000 <= @first <= 2_000_000 and @step.units * (@count - 1) <= 10_000_000_000
+
+// Where a tile's centre is, in the units of `Microns`.
+pub spec fn Axis.centre(self, index: Int) -> Int { @first.units + @step.units * index }
+
+// Whether the end tiles reach the region's edges with their centres inside it, where one tile fewer
+// wouldn't reach.
+pub spec fn Axis.spans(self, start: Microns, length: Microns, field: Microns) -> Bool {
+  before = @centre(0) - start.units
+  after = start.units + length.units - @centre(@count - 1)
+  0 <= 2 * before <= field.units
+    and 0 <= 2 * after <= field.units
+    and (@count == 1 or field.units + @step.units * (@count - 2) < length.units)
+}
 
 // Columns run along x, and rows along y.
 pub type Grid { pub readonly columns: Axis, pub readonly rows: Axis }
@@ -14,6 +31,7 @@ pub type Grid { pub readonly columns: Axis, pub readonly rows: Axis }
 // what's left over hangs out equally at both ends.
 fn cover(start: Coordinate, length: Length, field: Length, overlap: Overlap) -> Axis {
   require overlap < field
+  claim result.step == field - overlap and result.spans(start, length, field)
 
   step = field - overlap
   steps = if length <= field { 0 } else { (length - field).units.ceil_div(step.units) }
@@ -43,9 +61,13 @@ pub fn Grid.cell_at(self, index: Int) -> Cell {
 
 pub fn Grid.centre_of(self, cell: Cell) -> (Microns, Microns) {
   require 0 <= cell.row < @rows.count, 0 <= cell.column < @columns.count
+  claim result.0.units == @columns.centre(cell.column) and result.1.units == @rows.centre(cell.row)
 
   first = stage.vector_of(@columns.first, @rows.first)
   step = stage.vector_of(@columns.step, @rows.step)
   centre = first + step * Vector { x: F64(cell.column), y: F64(cell.row) }
-  (stage.nearest_microns(centre.x), stage.nearest_microns(centre.y))
+  (x, y) = (stage.nearest_microns(centre.x), stage.nearest_microns(centre.y))
+  proof floats_are_exact(@columns, cell.column, centre.x, x.units)
+  proof floats_are_exact(@rows, cell.row, centre.y, y.units)
+  (x, y)
 }

@@ -12,6 +12,7 @@ pub fn Vector.times(self, other: Vector) -> Vector { Vector { x: @x * other.x, y
 
 pub fn nearest_microns(units: F64) -> Microns {
   require units.abs() <= 1e12
+  claim (F64(result.units) - units).abs() <= 0.6 and result.units.abs() <= 2_000_000_000_000
 
   Microns.units(units.round().to_int() else panic("a number this small fits in an Int"))
 }
