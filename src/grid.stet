@@ -27,19 +27,35 @@ pub spec fn Axis.spans(self, start: Microns, length: Microns, field: Microns) ->
 // Columns run along x, and rows along y.
 pub type Grid { pub readonly columns: Axis, pub readonly rows: Axis }
 
+// n tiles in a line reach across n fields of view, less n - 1 overlaps.
+pub spec fn fewest_across(length: Microns, field: Microns, overlap: Microns) -> Int {
+  max(1, (length.units - overlap.units).ceil_div(max(1, field.units - overlap.units)))
+}
+
 // Returns the fewest tiles that cover `length` from `start`. They overlap by exactly `overlap`, and
 // what's left over hangs out equally at both ends.
 fn cover(start: Coordinate, length: Length, field: Length, overlap: Overlap) -> Axis {
   require overlap < field
   claim result.step == field - overlap and result.spans(start, length, field)
+  claim result.count == fewest_across(length, field, overlap)
 
   step = field - overlap
   steps = if length <= field { 0 } else { (length - field).units.ceil_div(step.units) }
   Axis { first: start + (length - step * steps).div(2, :down), step, count: steps + 1 }
 }
 
+pub spec fn Grid.fits(self, scan: Scan) -> Bool {
+  (region, field) = (scan.region, scan.field_of_view)
+  @columns.spans(region.x, region.width, field.width)
+    and @rows.spans(region.y, region.height, field.height)
+    and @columns.step == field.width - scan.overlap
+    and @rows.step == field.height - scan.overlap
+}
+
 // Returns none if the scan needs more than `max_tiles`.
 pub fn lay_out(scan: Scan) -> Grid? {
+  claim if result is some(grid) { grid.fits(scan) }
+
   (region, field) = (scan.region, scan.field_of_view)
   columns = cover(region.x, region.width, field.width, scan.overlap)
   rows = cover(region.y, region.height, field.height, scan.overlap)

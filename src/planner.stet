@@ -1,8 +1,10 @@
 // Turns a scan into the tiles that the instrument visits.
+part proofs/planner
+
 import arrays
 import ./focus { Height, Plane }
-import ./grid { Cell, Grid }
-import ./scan { Microns, Scan }
+import ./grid { Cell, Grid, fewest_across }
+import ./scan { FieldOfView, Microns, Region, Scan }
 
 // (x, y) is the stage position, which is the centre of the field of view. z is the focus height.
 pub data Tile { row: Int, column: Int, x: Microns, y: Microns, z: Height }
@@ -29,9 +31,94 @@ fn Layout.tile_in(self, cell: Cell) -> Tile {
   Tile { row: cell.row, column: cell.column, x, y, z }
 }
 
+// Whether the point (x, y) is in the tile's field of view.
+pub spec fn Tile.shows(self, field: FieldOfView, x: Microns, y: Microns) -> Bool {
+  2 * (@x.units - x.units).abs() <= field.width.units
+    and 2 * (@y.units - y.units).abs() <= field.height.units
+}
+
+pub spec fn is_inside(region: Region, x: Microns, y: Microns) -> Bool {
+  0 <= x.units - region.x.units <= region.width.units
+    and 0 <= y.units - region.y.units <= region.height.units
+}
+
+// Whether the tiles are side by side along x or along y, and share a strip as wide as the overlap.
+pub spec fn are_a_step_apart(scan: Scan, a: Tile, b: Tile) -> Bool {
+  (across, up) = ((a.x.units - b.x.units).abs(), (a.y.units - b.y.units).abs())
+  (up == 0 and scan.field_of_view.width.units - across == scan.overlap.units)
+    or (across == 0 and scan.field_of_view.height.units - up == scan.overlap.units)
+}
+
+pub spec fn are_adjacent(a: Tile, b: Tile) -> Bool {
+  (a.row - b.row).abs() + (a.column - b.column).abs() == 1
+}
+
 pub fn run(scan: Scan) -> Run {
+  // A scan gets no more rows and columns than it needs, and is too large only if those are.
+  spec columns = fewest_across(scan.region.width, scan.field_of_view.width, scan.overlap)
+  spec rows = fewest_across(scan.region.height, scan.field_of_view.height, scan.overlap)
+  claim if succeeds { result.rows == rows and result.columns == columns }
+  claim (fails Refusal.too_many_tiles) == (rows * columns > 250_000)
+
+  // Every point of the region lies inside a tile.
+  claim if succeeds {
+    every x: Microns, y: Microns {
+      if is_inside(scan.region, x, y) {
+        any tile in result.tiles { tile.shows(scan.field_of_view, x, y) }
+      }
+    }
+  }
+
+  // Adjacent tiles overlap by the amount that was asked for.
+  claim if succeeds {
+    every a in result.tiles {
+      every b in result.tiles {
+        if are_adjacent(a, b) { are_a_step_apart(scan, a, b) }
+      }
+    }
+  }
+
+  // Each tile is one grid step, along one axis, from the one before.
+  claim if succeeds {
+    every i in 1..result.tiles.size {
+      are_adjacent(result.tiles[i - 1], result.tiles[i])
+        and are_a_step_apart(scan, result.tiles[i - 1], result.tiles[i])
+    }
+  }
+
+  // There are rows × columns tiles, each in one of those rows and columns.
+  claim if succeeds {
+    result.tiles.size == result.rows * result.columns and every tile in result.tiles {
+      0 <= tile.row < result.rows and 0 <= tile.column < result.columns
+    }
+  }
+
+  // No place is imaged twice, which would bleach it.
+  claim if succeeds {
+    every i in 0..result.tiles.size {
+      every j in 0..i {
+        result.tiles[i].x != result.tiles[j].x or result.tiles[i].y != result.tiles[j].y
+      }
+    }
+  }
+
+  // The stage is never sent outside the region.
+  claim if succeeds {
+    every tile in result.tiles { is_inside(scan.region, tile.x, tile.y) }
+  }
+
   layout = lay_out(scan)
-  tiles = List.filled_by(layout.grid.tile_count(), i => layout.tile_in(layout.grid.cell_at(i)))
+  var tiles = List<Tile>()
+  for index in 0..layout.grid.tile_count() {
+    invariant tiles.size == index and follow(layout.grid, tiles)
+
+    tiles.push(layout.tile_in(layout.grid.cell_at(index)))
+  }
+
+  proof tiles_cover(scan, layout.grid, tiles)
+  proof tiles_are_in_place(scan, layout.grid, tiles)
+  proof tiles_are_in_order(layout.grid, tiles)
+  proof tiles_are_distinct(layout.grid, tiles)
   Run { rows: layout.grid.rows.count, columns: layout.grid.columns.count, tiles }
 }
 
