@@ -1,10 +1,42 @@
 // Fits the least-squares plane through the focus points. It's worked out in whole numbers, since
 // points that are far from the origin and nearly in a line would lose a float's digits.
+part proofs/focus
+
 import big { Integer }
 import ./scan { FocusPoint, FocusPoints, Microns }
 
 // z = (per_x * x + per_y * y + constant) / divisor, in the units of `Microns`.
 pub type Plane { per_x: Integer, per_y: Integer, constant: Integer, divisor: Integer }
+  claim @divisor.value() != 0
+
+// Any plane at all, as d * z = a * x + b * y + c.
+pub spec data Equation { a: Int, b: Int, c: Int, d: Int }
+
+pub spec fn Plane.equation(self) -> Equation {
+  Equation { a: @per_x.value(), b: @per_y.value(), c: @constant.value(), d: @divisor.value() }
+}
+
+// How far a point is above the plane, times d.
+pub spec fn Equation.miss(self, x: Microns, y: Microns, z: Microns) -> Int {
+  @d * z.units - (@a * x.units + @b * y.units + @c)
+}
+
+pub spec fn Equation.squared_error(self, points: [FocusPoint]) -> Int {
+  points.sum(p => @miss(p.x, p.y, p.z) * @miss(p.x, p.y, p.z))
+}
+
+// Whether no other plane has a smaller squared error, once each is divided by its own d * d.
+pub spec fn Plane.fits_best(self, points: [FocusPoint]) -> Bool {
+  own = @equation()
+  every other: Equation {
+    own.squared_error(points) * other.d * other.d <= other.squared_error(points) * own.d * own.d
+  }
+}
+
+// Whether z is within half a unit of the plane at (x, y).
+pub spec fn Plane.passes(self, x: Microns, y: Microns, z: Microns) -> Bool {
+  2 * @equation().miss(x, y, z).abs() <= @equation().d.abs()
+}
 
 // The sums over the points that decide the plane: of x, of x * y, and so on.
 data Sums {
@@ -19,8 +51,12 @@ data Sums {
 }
 
 fn sums_of(points: FocusPoints) -> Sums {
+  claim are_sums_of(result, points)
+
   var sums = Sums {}
-  for point in points {
+  for done, point in points {
+    invariant are_sums_of(sums, points[..done])
+
     (x, y, z) = (i128(point.x.units), i128(point.y.units), i128(point.z.units))
     sums = Sums {
       x: sums.x + x,
@@ -46,6 +82,8 @@ fn spread(count: Int, sum_of_products: i128, sum_a: i128, sum_b: i128) -> Intege
 
 // Returns none if the points lie in one line on the stage, so that many planes fit equally well.
 pub fn fit(points: FocusPoints) -> Plane? {
+  claim if result is some(plane) { plane.fits_best(points) }
+
   (count, sums) = (points.size, sums_of(points))
   xx = spread(count, sums.xx, sums.x, sums.x)
   xy = spread(count, sums.xy, sums.x, sums.y)
@@ -64,12 +102,15 @@ pub fn fit(points: FocusPoints) -> Plane? {
     .sub(rise_x.mul(Integer.from_i128(sums.x)))
     .sub(rise_y.mul(Integer.from_i128(sums.y)))
 
-  Plane {
+  plane = Plane {
     per_x: rise_x.mul_int(count),
     per_y: rise_y.mul_int(count),
     constant,
     divisor: determinant.mul_int(count),
   }
+
+  proof normal_equations_give_the_best(plane, points, sums)
+  plane
 }
 
 // A focus height has the same range as one that's measured.
@@ -77,6 +118,8 @@ pub type Height = Microns where -1_000_000 <= it <= 1_000_000
 
 // Returns the nearest height that can be written, or none if it's out of range.
 pub fn Plane.height_at(self, x: Microns, y: Microns) -> Height? {
+  claim if result is some(z) { @passes(x, y, z) }
+
   scaled = @per_x.mul_int(x.units).add(@per_y.mul_int(y.units)).add(@constant)
   nearest = scaled.div_rounded(@divisor, :half_even) else panic("a plane's divisor isn't zero")
   Height.of(Microns.units(try nearest.to_int()))

@@ -107,10 +107,18 @@ pub fn run(scan: Scan) -> Run {
     every tile in result.tiles { is_inside(scan.region, tile.x, tile.y) }
   }
 
+  // Each focus height is on the least-squares plane.
+  claim if succeeds {
+    focus.fit(scan.focus_points) is some(plane)
+      and plane.fits_best(scan.focus_points)
+      and every tile in result.tiles { plane.passes(tile.x, tile.y, tile.z) }
+  }
+
   layout = lay_out(scan)
   var tiles = List<Tile>()
   for index in 0..layout.grid.tile_count() {
     invariant tiles.size == index and follow(layout.grid, tiles)
+    invariant every tile in tiles { layout.plane.passes(tile.x, tile.y, tile.z) }
 
     tiles.push(layout.tile_in(layout.grid.cell_at(index)))
   }
