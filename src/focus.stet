@@ -54,9 +54,7 @@ fn sums_of(points: FocusPoints) -> Sums {
   claim are_sums_of(result, points)
 
   var sums = Sums {}
-  for done, point in points {
-    invariant are_sums_of(sums, points[..done])
-
+  for point in points {
     (x, y, z) = (i128(point.x.units), i128(point.y.units), i128(point.z.units))
     sums = Sums {
       x: sums.x + x,

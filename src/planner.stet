@@ -117,8 +117,8 @@ pub fn run(scan: Scan) -> Run {
   layout = lay_out(scan)
   var tiles = List<Tile>()
   for index in 0..layout.grid.tile_count() {
+    // The lemmas below work out each rule of the tiling from this.
     invariant tiles.size == index and follow(layout.grid, tiles)
-    invariant every tile in tiles { layout.plane.passes(tile.x, tile.y, tile.z) }
 
     tiles.push(layout.tile_in(layout.grid.cell_at(index)))
   }

@@ -7,7 +7,6 @@ proof fn floats_are_exact(axis: Axis, index: Int, float: F64, rounded: Int) {
   require (F64(rounded) - float).abs() <= 0.6 and rounded.abs() <= 2_000_000_000_000
   claim rounded == axis.centre(index)
 
-  prove axis.step.units * index <= 10_000_000_000
   prove (float - F64(axis.first.units + axis.step.units * index)).abs() <= 0.01
 
   same_whole_number(rounded, axis.centre(index), float)

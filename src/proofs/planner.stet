@@ -48,10 +48,11 @@ proof fn point_is_shown(scan: Scan, grid: Grid, tiles: [Tile], x: Microns, y: Mi
   if is_inside(scan.region, x, y) {
     (region, field) = (scan.region, scan.field_of_view)
     nearest_shows(grid.columns, region.x, region.width, field.width, x.units)
+
+    // The same goes for the rows.
     nearest_shows(grid.rows, region.y, region.height, field.height, y.units)
     (row, column) = (nearest(grid.rows, y.units), nearest(grid.columns, x.units))
     cell_is_listed(grid, tiles, row, column)
-    prove tiles[index_of(grid, row, column)].shows(field, x, y)
   }
 }
 
