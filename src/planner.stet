@@ -1,7 +1,6 @@
 // Turns a scan into the tiles that the instrument visits.
 part proofs/planner
 
-import arrays
 import ./focus { Height, Plane }
 import ./grid { Cell, Grid, fewest_across }
 import ./scan { FieldOfView, Microns, Region, Scan }
@@ -138,6 +137,6 @@ pub fn outline(scan: Scan) -> Outline {
   layout = lay_out(scan)
   (rows, columns) = (layout.grid.rows.count, layout.grid.columns.count)
   corners = [(0, 0), (0, columns - 1), (rows - 1, 0), (rows - 1, columns - 1)]
-  heights = arrays.map(corners, ((row, column)) => layout.tile_in(Cell { row, column }).z).sorted()
+  heights = corners.map(((row, column)) => layout.tile_in(Cell { row, column }).z).sorted()
   Outline { rows, columns, lowest_z: heights[0], highest_z: heights[3] }
 }
