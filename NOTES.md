@@ -20,3 +20,19 @@
 6. A plan that I saved gives the same tiles whenever I rerun it, and nobody else can read or
    change it.
 7. Only people whom the manager added can get in, and only a code mailed to me sets my password.
+
+## Other rules
+- Tiles overlap by exactly the amount asked for, and what's left over hangs out equally on both
+  sides of the region. So the outer tiles may image a little beyond it.
+- The first tile has the lowest x and y. Even rows run towards higher x, and odd rows run back.
+- The overlap may be zero, and has to be less than both sides of the field of view.
+- A scan that's malformed or out of range gets 400. One that can't be planned gets 422, with
+  `too_many_tiles`, `focus_points_in_line` or `focus_out_of_range`. Neither is saved.
+- A plan's name has 1 to 200 characters, and needn't be unique. Plans are listed newest first.
+- Someone else's plan gets 404, as if it didn't exist.
+- An invitation lasts seven days, and a reset code an hour. Each works once, and a newer one ends
+  it. Adding someone again before they've accepted sends a new invitation.
+- Asking for a reset gets 202 whether or not the address is a user's, and mails nothing while that
+  user has an unused code that's under ten minutes old. Setting a password ends their sessions.
+- Removing a user deletes their plans. A manager can't remove themselves or another manager, and
+  can have plans like any user.

@@ -1,7 +1,9 @@
-// A service that plans tiled microscope scans. accounts.stet and plans.stet have the routes,
-// state.stet has the data, and access.stet says who may see it.
+// A service that plans tiled microscope scans. planner.stet works out the tiles, accounts.stet and
+// plans.stet have the routes, state.stet has the data, and access.stet says who may see it.
 //
 // What must never happen, and what stops it:
+// - A scan has a gap, too little overlap, a jump or a wrong focus height. The claims on
+//   `planner.run` rule those out.
 // - Someone gets in whom the manager didn't add. No route signs anyone up, and the one that invites
 //   takes a `Staff` caller.
 // - Someone reads another user's plan. access.stet's claims refuse that, whichever route tries.
