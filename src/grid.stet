@@ -14,13 +14,13 @@ pub type Axis { pub readonly first: Microns, pub readonly step: Microns, pub rea
 // Where a tile's centre is, in the units of `Microns`.
 pub spec fn Axis.centre(self, index: Int) -> Int { @first.units + @step.units * index }
 
-// Whether the end tiles reach the region's edges with their centres inside it, where one tile fewer
-// wouldn't reach.
+// Whether the end tiles reach equally far past the region's edges with their centres inside it,
+// where one tile fewer wouldn't reach.
 pub spec fn Axis.spans(self, start: Microns, length: Microns, field: Microns) -> Bool {
   before = @centre(0) - start.units
   after = start.units + length.units - @centre(@count - 1)
   0 <= 2 * before <= field.units
-    and 0 <= 2 * after <= field.units
+    and after == before
     and (@count == 1 or field.units + @step.units * (@count - 2) < length.units)
 }
 
@@ -30,6 +30,28 @@ pub type Grid { pub readonly columns: Axis, pub readonly rows: Axis }
 // n tiles in a line reach across n fields of view, less n - 1 overlaps.
 pub spec fn fewest_across(length: Microns, field: Microns, overlap: Microns) -> Int {
   max(1, (length.units - overlap.units).ceil_div(max(1, field.units - overlap.units)))
+}
+
+pub spec fn columns_for(scan: Scan) -> Int {
+  fewest_across(scan.region.width, scan.field_of_view.width, scan.overlap)
+}
+
+pub spec fn rows_for(scan: Scan) -> Int {
+  fewest_across(scan.region.height, scan.field_of_view.height, scan.overlap)
+}
+
+// Where the centres of a column's tiles belong, in the units of `Microns`. The columns are a step
+// apart, count from the lowest x, and have their middle at the region's.
+pub spec fn x_of(scan: Scan, column: Int) -> Int {
+  step = scan.field_of_view.width.units - scan.overlap.units
+  middle = scan.region.x.units + scan.region.width.units / 2
+  middle + step * column - step * (columns_for(scan) - 1) / 2
+}
+
+pub spec fn y_of(scan: Scan, row: Int) -> Int {
+  step = scan.field_of_view.height.units - scan.overlap.units
+  middle = scan.region.y.units + scan.region.height.units / 2
+  middle + step * row - step * (rows_for(scan) - 1) / 2
 }
 
 // Returns the fewest tiles that cover `length` from `start`. They overlap by exactly `overlap`, and
@@ -50,6 +72,10 @@ pub spec fn Grid.fits(self, scan: Scan) -> Bool {
     and @rows.spans(region.y, region.height, field.height)
     and @columns.step == field.width - scan.overlap
     and @rows.step == field.height - scan.overlap
+    and @columns.count == columns_for(scan)
+    and @rows.count == rows_for(scan)
+    and @columns.first.units == x_of(scan, 0)
+    and @rows.first.units == y_of(scan, 0)
 }
 
 // Returns none if the scan needs more than `max_tiles`.

@@ -2,7 +2,7 @@
 part proofs/planner
 
 import ./focus { Height, Plane }
-import ./grid { Cell, Grid, fewest_across }
+import ./grid { Cell, Grid, columns_for, rows_for, x_of, y_of }
 import ./scan { FieldOfView, Microns, Region, Scan }
 
 // (x, y) is the stage position, which is the centre of the field of view. z is the focus height.
@@ -52,10 +52,18 @@ pub spec fn are_adjacent(a: Tile, b: Tile) -> Bool {
   (a.row - b.row).abs() + (a.column - b.column).abs() == 1
 }
 
+// Whether a tile in the first column or row is as far from the region's edge as one in the last.
+pub spec fn are_balanced(region: Region, rows: Int, columns: Int, a: Tile, b: Tile) -> Bool {
+  (left, right) = (a.x.units - region.x.units, region.x.units + region.width.units - b.x.units)
+  (below, above) = (a.y.units - region.y.units, region.y.units + region.height.units - b.y.units)
+  (a.column != 0 or b.column != columns - 1 or left == right)
+    and (a.row != 0 or b.row != rows - 1 or below == above)
+}
+
 pub fn run(scan: Scan) -> Run {
   // A scan gets no more rows and columns than it needs, and is too large only if those are.
-  spec columns = fewest_across(scan.region.width, scan.field_of_view.width, scan.overlap)
-  spec rows = fewest_across(scan.region.height, scan.field_of_view.height, scan.overlap)
+  spec columns = columns_for(scan)
+  spec rows = rows_for(scan)
   claim if succeeds { result.rows == rows and result.columns == columns }
   claim (fails Refusal.too_many_tiles) == (rows * columns > 250_000)
 
@@ -82,6 +90,28 @@ pub fn run(scan: Scan) -> Run {
     every i in 1..result.tiles.size {
       are_adjacent(result.tiles[i - 1], result.tiles[i])
         and are_a_step_apart(scan, result.tiles[i - 1], result.tiles[i])
+    }
+  }
+
+  // The order is serpentine: row by row, with even rows running forwards and odd rows back.
+  claim if succeeds {
+    every i, tile in result.tiles {
+      tile.row == i / columns
+        and tile.column == if tile.row % 2 == 0 { i % columns } else { columns - 1 - i % columns }
+    }
+  }
+
+  // A tile's row and column count from the lowest y and x, and say exactly where it is.
+  claim if succeeds {
+    every tile in result.tiles {
+      tile.x.units == x_of(scan, tile.column) and tile.y.units == y_of(scan, tile.row)
+    }
+  }
+
+  // What's left over hangs out equally on both sides of the region.
+  claim if succeeds {
+    every a in result.tiles {
+      every b in result.tiles { are_balanced(scan.region, rows, columns, a, b) }
     }
   }
 

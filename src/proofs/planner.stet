@@ -70,6 +70,16 @@ proof fn tiles_cover(scan: Scan, grid: Grid, tiles: [Tile]) {
 proof fn tiles_are_in_place(scan: Scan, grid: Grid, tiles: [Tile]) {
   require grid.fits(scan), follow(grid, tiles)
   claim every tile in tiles { is_inside(scan.region, tile.x, tile.y) }
+  claim every tile in tiles {
+    tile.x.units == x_of(scan, tile.column) and tile.y.units == y_of(scan, tile.row)
+  }
+
+  claim every a in tiles {
+    every b in tiles {
+      are_balanced(scan.region, grid.rows.count, grid.columns.count, a, b)
+    }
+  }
+
   claim every a in tiles {
     every b in tiles {
       if are_adjacent(a, b) { are_a_step_apart(scan, a, b) }
@@ -79,7 +89,13 @@ proof fn tiles_are_in_place(scan: Scan, grid: Grid, tiles: [Tile]) {
 
 proof fn tiles_are_in_order(grid: Grid, tiles: [Tile]) {
   require follow(grid, tiles)
+
+  spec columns = grid.columns.count
   claim every i in 1..tiles.size { are_adjacent(tiles[i - 1], tiles[i]) }
+  claim every i, tile in tiles {
+    tile.row == i / columns
+      and tile.column == if tile.row % 2 == 0 { i % columns } else { columns - 1 - i % columns }
+  }
 }
 
 proof fn tiles_are_distinct(grid: Grid, tiles: [Tile]) {
