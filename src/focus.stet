@@ -1,13 +1,13 @@
 // Fits the least-squares plane through the focus points. It's worked out in whole numbers, since
 // points that are far from the origin and nearly in a line would lose a float's digits.
-part proofs/focus
+part proofs/focus, proofs/in_line
 
 import big { Integer }
 import ./scan { FocusPoint, FocusPoints, Microns }
 
 // z = (per_x * x + per_y * y + constant) / divisor, in the units of `Microns`.
 pub type Plane { per_x: Integer, per_y: Integer, constant: Integer, divisor: Integer }
-  claim @divisor.value() != 0
+  claim @divisor.value() > 0
 
 // Any plane at all, as d * z = a * x + b * y + c.
 pub spec data Equation { a: Int, b: Int, c: Int, d: Int }
@@ -36,6 +36,21 @@ pub spec fn Plane.fits_best(self, points: [FocusPoint]) -> Bool {
 // Whether z is within half a unit of the plane at (x, y).
 pub spec fn Plane.passes(self, x: Microns, y: Microns, z: Microns) -> Bool {
   2 * @equation().miss(x, y, z).abs() <= @equation().d.abs()
+}
+
+// Twice the area of the triangle that three points make on the stage, with a sign.
+pub spec fn area(a: FocusPoint, b: FocusPoint, c: FocusPoint) -> Int {
+  (b.x.units - a.x.units) * (c.y.units - a.y.units)
+    - (b.y.units - a.y.units) * (c.x.units - a.x.units)
+}
+
+// Whether no three of the points make a triangle.
+pub spec fn are_in_line(points: [FocusPoint]) -> Bool {
+  every a in points {
+    every b in points {
+      every c in points { area(a, b, c) == 0 }
+    }
+  }
 }
 
 // The sums over the points that decide the plane: of x, of x * y, and so on.
@@ -80,6 +95,7 @@ fn spread(count: Int, sum_of_products: i128, sum_a: i128, sum_b: i128) -> Intege
 
 // Returns none if the points lie in one line on the stage, so that many planes fit equally well.
 pub fn fit(points: FocusPoints) -> Plane? {
+  claim (result is none) == are_in_line(points)
   claim if result is some(plane) { plane.fits_best(points) }
 
   (count, sums) = (points.size, sums_of(points))
@@ -91,6 +107,7 @@ pub fn fit(points: FocusPoints) -> Plane? {
 
   // Cramer's rule gives the slopes, which are these over the determinant.
   determinant = xx.mul(yy).sub(xy.mul(xy))
+  proof determinant_is_zero_in_line(points, sums, determinant.value())
   if determinant.is_zero() { return none }
   rise_x = xz.mul(yy).sub(yz.mul(xy))
   rise_y = yz.mul(xx).sub(xz.mul(xy))

@@ -67,6 +67,10 @@ pub fn run(scan: Scan) -> Run {
   claim if succeeds { result.rows == rows and result.columns == columns }
   claim (fails Refusal.too_many_tiles) == (rows * columns > 250_000)
 
+  // Otherwise its focus points are refused as in a line exactly when no three make a triangle.
+  claim (fails Refusal.focus_points_in_line)
+    == (rows * columns <= 250_000 and focus.are_in_line(scan.focus_points))
+
   // Every point of the region lies inside a tile.
   claim if succeeds {
     every x: Microns, y: Microns {
