@@ -21,21 +21,45 @@ pub spec fn Equation.miss(self, x: Microns, y: Microns, z: Microns) -> Int {
   @d * z.units - (@a * x.units + @b * y.units + @c)
 }
 
+// The plane's height at (x, y), to the nearest unit. One that's exactly halfway goes to the even
+// unit.
+pub spec fn Equation.height_at(self, x: Int, y: Int) -> Int {
+  nearest_whole(@a * x + @b * y + @c, @d)
+}
+
+spec fn nearest_whole(dividend: Int, divisor: Int) -> Int {
+  if divisor <= 0 { return 0 }
+  (below, left_over) = (dividend.floor_div(divisor), dividend.floor_mod(divisor))
+  is_halfway = 2 * left_over == divisor
+  if 2 * left_over < divisor or (is_halfway and below % 2 == 0) { below } else { below + 1 }
+}
+
 pub spec fn Equation.squared_error(self, points: [FocusPoint]) -> Int {
   points.sum(p => @miss(p.x, p.y, p.z) * @miss(p.x, p.y, p.z))
 }
 
 // Whether no other plane has a smaller squared error, once each is divided by its own d * d.
-pub spec fn Plane.fits_best(self, points: [FocusPoint]) -> Bool {
-  own = @equation()
+pub spec fn Equation.fits_best(self, points: [FocusPoint]) -> Bool {
   every other: Equation {
-    own.squared_error(points) * other.d * other.d <= other.squared_error(points) * own.d * own.d
+    @squared_error(points) * other.d * other.d <= other.squared_error(points) * @d * @d
   }
 }
 
+// The least-squares plane. Its formula is among the proofs, since these claims say all that
+// matters.
+pub spec fn best_plane(points: [FocusPoint]) -> Equation {
+  opaque
+
+  claim if not are_in_line(points) { result.d > 0 and result.fits_best(points) }
+
+  proof formula_gives_the_best(points)
+
+  by_formula(points)
+}
+
 // Whether z is within half a unit of the plane at (x, y).
-pub spec fn Plane.passes(self, x: Microns, y: Microns, z: Microns) -> Bool {
-  2 * @equation().miss(x, y, z).abs() <= @equation().d.abs()
+pub spec fn Equation.passes(self, x: Microns, y: Microns, z: Microns) -> Bool {
+  2 * @miss(x, y, z).abs() <= @d.abs()
 }
 
 // Twice the area of the triangle that three points make on the stage, with a sign.
@@ -96,7 +120,7 @@ fn spread(count: Int, sum_of_products: i128, sum_a: i128, sum_b: i128) -> Intege
 // Returns none if the points lie in one line on the stage, so that many planes fit equally well.
 pub fn fit(points: FocusPoints) -> Plane? {
   claim (result is none) == are_in_line(points)
-  claim if result is some(plane) { plane.fits_best(points) }
+  claim if result is some(plane) { plane.equation() == best_plane(points) }
 
   (count, sums) = (points.size, sums_of(points))
   xx = spread(count, sums.xx, sums.x, sums.x)
@@ -107,7 +131,8 @@ pub fn fit(points: FocusPoints) -> Plane? {
 
   // Cramer's rule gives the slopes, which are these over the determinant.
   determinant = xx.mul(yy).sub(xy.mul(xy))
-  proof determinant_is_zero_in_line(points, sums, determinant.value())
+  proof sums_give_the_best(sums, points)
+  prove determinant.value() * count == sums.solve(count).d
   if determinant.is_zero() { return none }
   rise_x = xz.mul(yy).sub(yz.mul(xy))
   rise_y = yz.mul(xx).sub(xz.mul(xy))
@@ -124,16 +149,23 @@ pub fn fit(points: FocusPoints) -> Plane? {
     divisor: determinant.mul_int(count),
   }
 
-  proof normal_equations_give_the_best(plane, points, sums)
+  prove plane.per_x.value() == sums.solve(count).a
+  prove plane.per_y.value() == sums.solve(count).b
+  prove plane.constant.value() == sums.solve(count).c
+  prove plane.equation() == sums.solve(count)
   plane
 }
 
 // A focus height has the same range as one that's measured.
 pub type Height = Microns where -1_000_000 <= it <= 1_000_000
 
+pub spec fn is_within_a_metre(units: Int) -> Bool { units.abs() <= 10_000_000_000 }
+
 // Returns the nearest height that can be written, or none if it's out of range.
 pub fn Plane.height_at(self, x: Microns, y: Microns) -> Height? {
-  claim if result is some(z) { @passes(x, y, z) }
+  spec height = @equation().height_at(x.units, y.units)
+  claim (result is not none) == is_within_a_metre(height)
+  claim if result is some(z) { z.units == height and @equation().passes(x, y, z) }
 
   scaled = @per_x.mul_int(x.units).add(@per_y.mul_int(y.units)).add(@constant)
   nearest = scaled.div_rounded(@divisor, :half_even) else panic("a plane's divisor isn't zero")

@@ -26,6 +26,13 @@ test "a place that's measured several times gets the mean, rounded to the neares
   expect plane.height_at(0, 0) == 0.6667
 }
 
+// This plane rises by half a unit for each micrometre along x.
+test "a height that's exactly halfway is rounded to the even one" {
+  plane = plane_through([(0, 0, 0), (20, 0, 0.001), (0, 1, 0)])
+  expect plane.height_at(1, 0) == 0 and plane.height_at(3, 0) == 0.0002
+  expect plane.height_at(-1, 0) == 0 and plane.height_at(-3, 0) == -0.0002
+}
+
 test "points in a line, or at one place, have no best plane" {
   expect fit(points_at([(0, 0, 0), (0.1, 0.3, 5), (0.3, 0.9, 1)])) is none
   expect fit(points_at([(4, 0, 0), (4, 1, 1), (4, 2, 2), (4, 3, 0)])) is none

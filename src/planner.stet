@@ -141,10 +141,16 @@ pub fn run(scan: Scan) -> Run {
   }
 
   // Each focus height is on the least-squares plane.
+  spec plane = focus.best_plane(scan.focus_points)
   claim if succeeds {
-    focus.fit(scan.focus_points) is some(plane)
+    plane.d > 0
       and plane.fits_best(scan.focus_points)
       and every tile in result.tiles { plane.passes(tile.x, tile.y, tile.z) }
+  }
+
+  // It's rounded in just one way, so the claims allow a scan only one list of tiles.
+  claim if succeeds {
+    every tile in result.tiles { tile.z.units == plane.height_at(tile.x.units, tile.y.units) }
   }
 
   layout = lay_out(scan)

@@ -64,15 +64,16 @@ proof fn expand_square(own: Equation, other: Equation, points: [FocusPoint]) {
 }
 
 // The normal equations make every weighted sum of the misses zero, so no other plane does better.
-proof fn normal_equations_give_the_best(plane: Plane, points: [FocusPoint], sums: Sums) {
-  spec own = plane.equation()
+proof fn normal_equations_give_the_best(own: Equation, points: [FocusPoint]) {
+  spec m = moments_of(points)
 
-  require are_sums_of(sums, points)
-  require own.d * sums.xz == own.a * sums.xx + own.b * sums.xy + own.c * sums.x
-  require own.d * sums.yz == own.a * sums.xy + own.b * sums.yy + own.c * sums.y
-  require own.d * sums.z == own.a * sums.x + own.b * sums.y + own.c * points.size
+  require own.d * points.sum(p => p.x.units * p.z.units)
+    == own.a * m.xx + own.b * m.xy + own.c * m.x
+  require own.d * points.sum(p => p.y.units * p.z.units)
+    == own.a * m.xy + own.b * m.yy + own.c * m.y
+  require own.d * points.sum(p => p.z.units) == own.a * m.x + own.b * m.y + own.c * m.n
 
-  claim plane.fits_best(points)
+  claim own.fits_best(points)
 
   prove every other: Equation {
     own.squared_error(points) * other.d * other.d <= other.squared_error(points) * own.d * own.d
@@ -80,4 +81,45 @@ proof fn normal_equations_give_the_best(plane: Plane, points: [FocusPoint], sums
     expand_square(own, other, points)
     weighted_misses_from_sums(own, points, gap(own, other))
   }
+}
+
+// Cramer's rule, applied to the normal equations, given the sums of z, x * z and y * z.
+spec fn Moments.solve(self, z: Int, sum_xz: Int, sum_yz: Int) -> Equation {
+  (xx, xy, yy) = (@xx * @n - @x * @x, @xy * @n - @x * @y, @yy * @n - @y * @y)
+  (xz, yz) = (sum_xz * @n - @x * z, sum_yz * @n - @y * z)
+  (a, b, d) = (xz * yy - yz * xy, yz * xx - xz * xy, xx * yy - xy * xy)
+  Equation { a: a * @n, b: b * @n, c: d * z - a * @x - b * @y, d: d * @n }
+}
+
+spec fn by_formula(points: [FocusPoint]) -> Equation {
+  moments_of(points).solve(
+    points.sum(p => p.z.units),
+    points.sum(p => p.x.units * p.z.units),
+    points.sum(p => p.y.units * p.z.units),
+  )
+}
+
+spec fn Sums.solve(self, n: Int) -> Equation {
+  Moments { n, x: @x, y: @y, xx: @xx, xy: @xy, yy: @yy }.solve(@z, @xz, @yz)
+}
+
+proof fn sums_give_the_best(sums: Sums, points: [FocusPoint]) {
+  require are_sums_of(sums, points)
+
+  spec plane = sums.solve(points.size)
+  claim plane == best_plane(points)
+  claim plane.d >= 0 and (plane.d == 0) == are_in_line(points)
+
+  prove plane == by_formula(points)
+  formula_gives_the_best(points)
+}
+
+proof fn formula_gives_the_best(points: [FocusPoint]) {
+  spec plane = by_formula(points)
+  claim plane.fits_best(points)
+  claim plane.d >= 0 and (plane.d == 0) == are_in_line(points)
+
+  normal_equations_give_the_best(plane, points)
+  all_sums_squares(points)
+  prove plane.d == points.size * points.size * moments_of(points).in_all()
 }

@@ -90,17 +90,3 @@ proof fn all_sums_squares(points: [FocusPoint]) {
     one_more_point(moments_of(rest), p, p, p)
   }
 }
-
-proof fn determinant_is_zero_in_line(points: [FocusPoint], sums: Sums, determinant: Int) {
-  spec n = points.size
-
-  require n > 0, are_sums_of(sums, points)
-  require determinant
-    == (sums.xx * n - sums.x * sums.x) * (sums.yy * n - sums.y * sums.y)
-      - (sums.xy * n - sums.x * sums.y) * (sums.xy * n - sums.x * sums.y)
-
-  claim determinant >= 0 and (determinant == 0) == are_in_line(points)
-
-  all_sums_squares(points)
-  prove determinant == n * moments_of(points).in_all()
-}
