@@ -24,6 +24,7 @@ pub spec fn Equation.miss(self, x: Microns, y: Microns, z: Microns) -> Int {
 // The plane's height at (x, y), to the nearest unit. One that's exactly halfway goes to the even
 // unit.
 pub spec fn Equation.height_at(self, x: Int, y: Int) -> Int {
+  opaque
   nearest_whole(@a * x + @b * y + @c, @d)
 }
 
@@ -93,7 +94,9 @@ fn sums_of(points: FocusPoints) -> Sums {
   claim are_sums_of(result, points)
 
   var sums = Sums {}
-  for point in points {
+  for done, point in points {
+    invariant products_are_small(sums, done)
+
     (x, y, z) = (i128(point.x.units), i128(point.y.units), i128(point.z.units))
     sums = Sums {
       x: sums.x + x,

@@ -15,7 +15,13 @@ pub type Refusal = too_many_tiles | focus_points_in_line | focus_out_of_range
 
 data Layout { grid: Grid, plane: Plane }
 
+spec fn Layout.is_for(self, scan: Scan) -> Bool {
+  @grid.fits(scan) and @plane.equation() == focus.best_plane(scan.focus_points)
+}
+
 fn lay_out(scan: Scan) -> Layout {
+  claim if succeeds { result.is_for(scan) }
+
   Layout {
     grid: grid.lay_out(scan) else fail Refusal.too_many_tiles,
     plane: focus.fit(scan.focus_points) else fail Refusal.focus_points_in_line,
@@ -60,7 +66,30 @@ pub spec fn are_balanced(region: Region, rows: Int, columns: Int, a: Tile, b: Ti
     and (a.row != 0 or b.row != rows - 1 or below == above)
 }
 
+// The focus height that belongs to a row and a column, in the units of `Microns`.
+pub spec fn z_of(scan: Scan, row: Int, column: Int) -> Int {
+  focus.best_plane(scan.focus_points).height_at(x_of(scan, column), y_of(scan, row))
+}
+
+pub spec fn heights_are_in_range(scan: Scan) -> Bool {
+  every row in 0..rows_for(scan) {
+    every column in 0..columns_for(scan) { focus.is_within_a_metre(z_of(scan, row, column)) }
+  }
+}
+
+pub spec fn can_be_planned(scan: Scan) -> Bool {
+  rows_for(scan) * columns_for(scan) <= 250_000
+    and not focus.are_in_line(scan.focus_points)
+    and heights_are_in_range(scan)
+}
+
 pub fn run(scan: Scan) -> Run {
+  // A good scan gets its tiles. With the next claims, that leaves `focus_out_of_range` for just the
+  // scans in which some tile's height is beyond a metre.
+  claim never panics except ["deep recursion"]  // `big` recurses on numbers far larger than these.
+  claim terminates
+  claim succeeds == can_be_planned(scan)
+
   // A scan gets no more rows and columns than it needs, and is too large only if those are.
   spec columns = columns_for(scan)
   spec rows = rows_for(scan)
@@ -158,14 +187,18 @@ pub fn run(scan: Scan) -> Run {
   for index in 0..layout.grid.tile_count() {
     // The lemmas below work out each rule of the tiling from this.
     invariant tiles.size == index and follow(layout.grid, tiles)
+    invariant every tile in tiles { tile.z.units == z_of(scan, tile.row, tile.column) }
 
-    tiles.push(layout.tile_in(layout.grid.cell_at(index)))
+    cell = layout.grid.cell_at(index)
+    proof height_of_cell(scan, layout, cell.row, cell.column)
+    tiles.push(layout.tile_in(cell))
   }
 
   proof tiles_cover(scan, layout.grid, tiles)
   proof tiles_are_in_place(scan, layout.grid, tiles)
   proof tiles_are_in_order(layout.grid, tiles)
   proof tiles_are_distinct(layout.grid, tiles)
+  proof every_height_is_listed(scan, layout.grid, tiles)
   Run { rows: layout.grid.rows.count, columns: layout.grid.columns.count, tiles }
 }
 

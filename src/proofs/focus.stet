@@ -11,6 +11,16 @@ spec fn are_sums_of(sums: Sums, points: [FocusPoint]) -> Bool {
     and sums.yz == points.sum(p => p.y.units * p.z.units)
 }
 
+// Each point adds at most a square metre to a sum of products, so none overflows.
+spec fn products_are_small(sums: Sums, count: Int) -> Bool {
+  limit = count * 10_000_000_000 * 10_000_000_000
+  sums.xx.abs() <= limit
+    and sums.xy.abs() <= limit
+    and sums.yy.abs() <= limit
+    and sums.xz.abs() <= limit
+    and sums.yz.abs() <= limit
+}
+
 // The sum of the plane's misses, each weighted by a linear function of its point's place.
 spec fn weighted_misses(plane: Equation, points: [FocusPoint], weight: Equation) -> Int {
   points.sum(p => plane.miss(p.x, p.y, p.z) * weight.miss(p.x, p.y, 0))

@@ -104,3 +104,26 @@ proof fn tiles_are_distinct(grid: Grid, tiles: [Tile]) {
     every j in 0..i { tiles[i].x != tiles[j].x or tiles[i].y != tiles[j].y }
   }
 }
+
+proof fn height_of_cell(scan: Scan, layout: Layout, row: Int, column: Int) {
+  require layout.is_for(scan)
+  require 0 <= row < layout.grid.rows.count, 0 <= column < layout.grid.columns.count
+
+  spec (x, y) = (layout.grid.columns.centre(column), layout.grid.rows.centre(row))
+  claim layout.plane.equation().height_at(x, y) == z_of(scan, row, column)
+  claim if heights_are_in_range(scan) { focus.is_within_a_metre(z_of(scan, row, column)) }
+
+  prove x == x_of(scan, column) and y == y_of(scan, row)
+}
+
+proof fn every_height_is_listed(scan: Scan, grid: Grid, tiles: [Tile]) {
+  require grid.fits(scan), follow(grid, tiles), tiles.size == grid.rows.count * grid.columns.count
+  require every tile in tiles { tile.z.units == z_of(scan, tile.row, tile.column) }
+  claim heights_are_in_range(scan)
+
+  prove every row in 0..rows_for(scan) {
+    every column in 0..columns_for(scan) { focus.is_within_a_metre(z_of(scan, row, column)) }
+  } by {
+    cell_is_listed(grid, tiles, row, column)
+  }
+}
