@@ -21,6 +21,7 @@ spec fn Layout.is_for(self, scan: Scan) -> Bool {
 
 fn lay_out(scan: Scan) -> Layout {
   claim if succeeds { result.is_for(scan) }
+  claim (fails Refusal.too_many_tiles) == (rows_for(scan) * columns_for(scan) > 250_000)
 
   Layout {
     grid: grid.lay_out(scan) else fail Refusal.too_many_tiles,
@@ -64,6 +65,14 @@ pub spec fn are_balanced(region: Region, rows: Int, columns: Int, a: Tile, b: Ti
   (below, above) = (a.y.units - region.y.units, region.y.units + region.height.units - b.y.units)
   (a.column != 0 or b.column != columns - 1 or left == right)
     and (a.row != 0 or b.row != rows - 1 or below == above)
+}
+
+pub spec fn has_every_cell(scan: Scan, tiles: [Tile]) -> Bool {
+  every row in 0..rows_for(scan) {
+    every column in 0..columns_for(scan) {
+      any tile in tiles { tile.row == row and tile.column == column }
+    }
+  }
 }
 
 // The focus height that belongs to a row and a column, in the units of `Microns`.
@@ -155,6 +164,8 @@ pub fn run(scan: Scan) -> Run {
     }
   }
 
+  claim if succeeds { has_every_cell(scan, result.tiles) }
+
   // No place is imaged twice, which would bleach it.
   claim if succeeds {
     every i in 0..result.tiles.size {
@@ -179,7 +190,7 @@ pub fn run(scan: Scan) -> Run {
 
   // It's rounded in just one way, so the claims allow a scan only one list of tiles.
   claim if succeeds {
-    every tile in result.tiles { tile.z.units == plane.height_at(tile.x.units, tile.y.units) }
+    every tile in result.tiles { tile.z.units == z_of(scan, tile.row, tile.column) }
   }
 
   layout = lay_out(scan)
@@ -198,18 +209,75 @@ pub fn run(scan: Scan) -> Run {
   proof tiles_are_in_place(scan, layout.grid, tiles)
   proof tiles_are_in_order(layout.grid, tiles)
   proof tiles_are_distinct(layout.grid, tiles)
-  proof every_height_is_listed(scan, layout.grid, tiles)
+  proof every_cell_is_listed(scan, layout.grid, tiles)
   Run { rows: layout.grid.rows.count, columns: layout.grid.columns.count, tiles }
 }
 
 pub data Outline { rows: Int, columns: Int, lowest_z: Height, highest_z: Height }
 
+pub spec fn has_height(scan: Scan, z: Int) -> Bool {
+  any row in 0..rows_for(scan) {
+    any column in 0..columns_for(scan) { z_of(scan, row, column) == z }
+  }
+}
+
+pub spec fn heights_are_between(scan: Scan, low: Int, high: Int) -> Bool {
+  every row in 0..rows_for(scan) {
+    every column in 0..columns_for(scan) { low <= z_of(scan, row, column) <= high }
+  }
+}
+
 // Sums up a run, quickly however many tiles it has. It refuses the same scans as `run`, since a
 // plane is at its lowest and its highest in the corners.
 pub fn outline(scan: Scan) -> Outline {
+  claim never panics except ["deep recursion"]
+  claim terminates
+  claim succeeds == can_be_planned(scan)
+  claim (fails Refusal.too_many_tiles) == (rows_for(scan) * columns_for(scan) > 250_000)
+  claim (fails Refusal.focus_points_in_line)
+    == (rows_for(scan) * columns_for(scan) <= 250_000 and focus.are_in_line(scan.focus_points))
+
+  claim if succeeds {
+    result.rows == rows_for(scan) and result.columns == columns_for(scan)
+  }
+
+  claim if succeeds {
+    heights_are_between(scan, result.lowest_z.units, result.highest_z.units)
+  }
+
+  claim if succeeds {
+    has_height(scan, result.lowest_z.units) and has_height(scan, result.highest_z.units)
+  }
+
   layout = lay_out(scan)
   (rows, columns) = (layout.grid.rows.count, layout.grid.columns.count)
-  corners = [(0, 0), (0, columns - 1), (rows - 1, 0), (rows - 1, columns - 1)]
-  heights = corners.map(((row, column)) => layout.tile_in(Cell { row, column }).z).sorted()
-  Outline { rows, columns, lowest_z: heights[0], highest_z: heights[3] }
+  proof height_of_cell(scan, layout, 0, 0)
+  proof height_of_cell(scan, layout, 0, columns - 1)
+  proof height_of_cell(scan, layout, rows - 1, 0)
+  proof height_of_cell(scan, layout, rows - 1, columns - 1)
+  a = layout.tile_in(Cell { row: 0, column: 0 }).z
+  b = layout.tile_in(Cell { row: 0, column: columns - 1 }).z
+  c = layout.tile_in(Cell { row: rows - 1, column: 0 }).z
+  d = layout.tile_in(Cell { row: rows - 1, column: columns - 1 }).z
+  (lowest_z, highest_z) = (min(min(a, b), min(c, d)), max(max(a, b), max(c, d)))
+  proof corners_bound_the_heights(scan, lowest_z.units, highest_z.units)
+  Outline { rows, columns, lowest_z, highest_z }
+}
+
+// A plan is accepted and summed up by `outline`, and its tiles come from `run`.
+pub proof fn outline_agrees_with_run(scan: Scan) {
+  claim (outline(scan) succeeds) == (run(scan) succeeds)
+  claim if outline(scan) fails refusal { run(scan) fails refusal }
+  claim if outline(scan) returns summary and run(scan) returns planned {
+    summary.rows == planned.rows
+      and summary.columns == planned.columns
+      and (every tile in planned.tiles { summary.lowest_z <= tile.z <= summary.highest_z })
+      and (any tile in planned.tiles { tile.z == summary.lowest_z })
+      and (any tile in planned.tiles { tile.z == summary.highest_z })
+  }
+
+  if outline(scan) returns summary and run(scan) returns planned {
+    height_is_listed(scan, planned.tiles, summary.lowest_z)
+    height_is_listed(scan, planned.tiles, summary.highest_z)
+  }
 }

@@ -26,9 +26,21 @@ test "each tile is focused at its centre" {
 // The steeper of these put a corner out of range.
 type Slope = Int where -6000 <= it <= 6000
 
-test "an outline agrees with the run, and refuses the same scans" (along_x: Slope, along_y: Slope) {
+type Count = Int where 1 <= it <= 6
+
+test "an outline agrees with the run, and refuses the same scans" (
+  along_x: Slope,
+  along_y: Slope,
+  rows: Count,
+  columns: Count,
+) {
   scan = Scan {
-    ..sample_scan(),
+    ..over(Region {
+      x: 0,
+      y: 0,
+      width: Microns(10 + 90 * columns),
+      height: Microns(10 + 70 * rows),
+    }),
     focus_points: [
       FocusPoint { x: 0, y: 0, z: 0 },
       FocusPoint { x: 1, y: 0, z: Microns(along_x) },
@@ -43,7 +55,28 @@ test "an outline agrees with the run, and refuses the same scans" (along_x: Slop
 
   heights = planned.tiles.map(tile => tile.z).sorted()
   expect outline(scan)
-    == Outline { rows: 2, columns: 3, lowest_z: heights[0], highest_z: heights[5] }
+    == Outline { rows, columns, lowest_z: heights[0], highest_z: heights[rows * columns - 1] }
+}
+
+// The plane is a metre from zero at this one tile's centre if `y` is 0, and rises by half a unit
+// with each micrometre of `y`.
+fn at_the_limit(sign: Int, y: Microns) -> Scan {
+  Scan {
+    ..over(Region { x: -1, y: y - 1, width: 2, height: 2 }),
+    focus_points: [
+      FocusPoint { x: 0, y: 0, z: Microns(1_000_000 * sign) },
+      FocusPoint { x: 1, y: 0, z: Microns(1_000_000 * sign) },
+      FocusPoint { x: 0, y: -20, z: Microns.units(9_999_999_990 * sign) },
+    ],
+  }
+}
+
+test "a height that rounds to a metre is accepted, and the next one isn't" {
+  sign = each(-1, 1)
+  expect run(at_the_limit(sign, 1)).tiles[0].z == Microns(1_000_000 * sign)
+  expect outline(at_the_limit(sign, 1)).highest_z == Microns(1_000_000 * sign)
+  expect run(at_the_limit(sign, 1.001)) fails :focus_out_of_range
+  expect outline(at_the_limit(sign, 1.001)) fails :focus_out_of_range
 }
 
 type Few = Int where 1 <= it <= 14

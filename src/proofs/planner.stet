@@ -116,14 +116,41 @@ proof fn height_of_cell(scan: Scan, layout: Layout, row: Int, column: Int) {
   prove x == x_of(scan, column) and y == y_of(scan, row)
 }
 
-proof fn every_height_is_listed(scan: Scan, grid: Grid, tiles: [Tile]) {
+proof fn every_cell_is_listed(scan: Scan, grid: Grid, tiles: [Tile]) {
   require grid.fits(scan), follow(grid, tiles), tiles.size == grid.rows.count * grid.columns.count
   require every tile in tiles { tile.z.units == z_of(scan, tile.row, tile.column) }
-  claim heights_are_in_range(scan)
+  claim has_every_cell(scan, tiles) and heights_are_in_range(scan)
 
   prove every row in 0..rows_for(scan) {
-    every column in 0..columns_for(scan) { focus.is_within_a_metre(z_of(scan, row, column)) }
+    every column in 0..columns_for(scan) {
+      any tile in tiles { tile.row == row and tile.column == column }
+    }
   } by {
     cell_is_listed(grid, tiles, row, column)
   }
+}
+
+proof fn corners_bound_the_heights(scan: Scan, low: Int, high: Int) {
+  spec (top, right) = (rows_for(scan) - 1, columns_for(scan) - 1)
+
+  require low <= z_of(scan, 0, 0) <= high, low <= z_of(scan, 0, right) <= high
+  require low <= z_of(scan, top, 0) <= high, low <= z_of(scan, top, right) <= high
+
+  claim heights_are_between(scan, low, high)
+
+  plane = focus.best_plane(scan.focus_points)
+  prove every row in 0..rows_for(scan) {
+    every column in 0..columns_for(scan) { low <= z_of(scan, row, column) <= high }
+  } by {
+    (x, y) = (x_of(scan, column), y_of(scan, row))
+    focus.height_is_between_along_y(plane, x_of(scan, 0), y_of(scan, 0), y, y_of(scan, top))
+    focus.height_is_between_along_y(plane, x_of(scan, right), y_of(scan, 0), y, y_of(scan, top))
+    focus.height_is_between_along_x(plane, x_of(scan, 0), x, x_of(scan, right), y)
+  }
+}
+
+proof fn height_is_listed(scan: Scan, tiles: [Tile], z: Height) {
+  require has_every_cell(scan, tiles), has_height(scan, z.units)
+  require every tile in tiles { tile.z.units == z_of(scan, tile.row, tile.column) }
+  claim any tile in tiles { tile.z == z }
 }
