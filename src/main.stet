@@ -25,8 +25,9 @@ import server/saved_state
 import ./access
 import ./account_mail
 import ./accounts
+import ./planner
 import ./plans
-import ./state { database }
+import ./state { database, SavedPlan }
 
 // A saved plan can only be read for its owner, once they've signed in or in a change that's made
 // for them. That takes this claim and those in src/access.stet.
@@ -34,6 +35,9 @@ import ./state { database }
 // - It doesn't follow a plan's contents once they're read. Nor does it hide keys, counts or what's
 //   in an index, and `==` can confirm an exact guess.
 claim never uses private_rows.read_as except [access.viewer_for, access.writer_for]
+
+// Every plan that a route saves can be run. The tables hold plans only as `Private` rows.
+claim before private_rows.Private<SavedPlan>.new(_, saved) { planner.can_be_planned(saved.scan) }
 
 fn add_routes(edit router: http.Router<Text>, sender: smtp.Address) {
   accounts.add_routes(edit router)

@@ -47,6 +47,15 @@ fn refusal_error(refusal: planner.Refusal) -> error.Error {
 
 // Fails with 422 if the scan can't be planned.
 fn describe(id: Str, saved: SavedPlan) -> PlanResponse {
+  claim succeeds == planner.can_be_planned(saved.scan)
+  claim if succeeds {
+    planner.outline(saved.scan) returns summary
+      and result.scan == saved.scan
+      and (result.rows, result.columns) == (summary.rows, summary.columns)
+      and result.tile_count == summary.rows * summary.columns
+      and (result.lowest_z, result.highest_z) == (summary.lowest_z, summary.highest_z)
+  }
+
   outline = planner.outline(saved.scan) catch refusal { fail refusal_error(refusal) }
   PlanResponse {
     id,
@@ -66,8 +75,9 @@ fn create(caller: SignedIn<Text>, request: Request, new: NewPlan) -> Response {
     viewer = access.writer_for(tx)
     id = tx.new_id()
     saved = SavedPlan { name: new.name, created_at: tx.now, scan: new.scan }
+    described = describe(id, saved)
     state.plans.insert(viewer.key(id), Private(tx.user_id, saved))
-    Created(describe(id, saved)).respond()
+    Created(described).respond()
   })
 }
 
@@ -95,16 +105,24 @@ fn show(caller: SignedIn<Text>, id: Str) -> PlanResponse {
 
 data RunResponse is Json { name: Text, rows: Int, columns: Int, tiles: List<planner.Tile> }
 
+fn run_as_json(saved: SavedPlan) -> Text {
+  // This returns only for a scan that can be planned, and what it writes reads back as that run.
+  claim planner.run(saved.scan) returns planned and json.spells(result, RunResponse {
+    name: saved.name,
+    rows: planned.rows,
+    columns: planned.columns,
+    tiles: planned.tiles,
+  })
+
+  planned = planner.run(saved.scan) catch _ { panic("only a scan that can be planned is saved") }
+  planner.Run { rows, columns, tiles } = take planned
+  json.encode(RunResponse { name: saved.name, rows, columns, tiles })
+}
+
 // A large plan is many megabytes of JSON, so other requests are served while it's worked out.
 fn run(caller: SignedIn<Text>, request: Request, id: Str) -> Response {
   saved = access.plan(database.state(), access.viewer_for(caller), id)
-  body = request.compute(() => {
-    planned = planner.run(saved.scan) catch _ { panic("only a scan that can be planned is saved") }
-    planner.Run { rows, columns, tiles } = take planned
-    json.encode(RunResponse { name: saved.name, rows, columns, tiles })
-  })
-
-  http.json(200, body)
+  http.json(200, request.compute(() => run_as_json(saved)))
 }
 
 fn delete(caller: SignedIn<Text>, request: Request, id: Str) -> Response {
