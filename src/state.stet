@@ -31,14 +31,17 @@ pub State is saved_state.Stored {
     State { plans } = after  // A new table won't compile until it's listed here.
 
     only_own_plans = plans.all_changes(before.plans, ((owner, _), _, _) => owner == tx.user_id)
-    tx.guard_rule("a user can change only their own plans", only_own_plans)
+    kept_only_own_plans = tx.keeps_rule("a user can change only their own plans", only_own_plans)
+    proved require kept_only_own_plans
 
     // A plan's owner decides who can read it.
     true_owner = plans.all_new_values(before.plans, row => row.owner, id => id == tx.user_id)
-    tx.guard_rule("a plan belongs to the user who made it", true_owner)
+    kept_true_owner = tx.keeps_rule("a plan belongs to the user who made it", true_owner)
+    proved require kept_true_owner
 
     never_edited = plans.all_changes(before.plans, (_, was, now) => was is none or now is none)
-    tx.guard_rule("a saved plan is never edited", never_edited)
+    kept_never_edited = tx.keeps_rule("a saved plan is never edited", never_edited)
+    proved require kept_never_edited
 
     // A request may break this rule. It has a message, so that gets 409 and not 500.
     plan_count = plans.count_under(tx.user_id)
