@@ -27,6 +27,7 @@ import ./account_mail
 import ./accounts
 import ./planner
 import ./plans
+import ./privacy
 import ./state { database, SavedPlan }
 
 // A saved plan can only be read for its owner, once they've signed in or in a change that's made
