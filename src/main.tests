@@ -163,6 +163,26 @@ test "a reset code ends after an hour" with scenarios {
   })
 }
 
+test "a reset code lasts its whole hour, unless a newer one is sent" with scenarios {
+  with_server(() => {
+    _ = add_user("ann")
+    replaced = reset_code("ann")
+    wait(11m)
+    code = reset_code("ann")
+    expect set_password(replaced, "a new password").status() == 403
+    wait(59m)
+    expect set_password(code, "a new password").status() == 204
+  })
+}
+
+test "logging out ends that session, and no other" with scenarios {
+  with_server(() => {
+    (first, second) = (add_user("ann"), log_in("ann"))
+    expect first.post("/logout", "").status() == 204
+    expect first.get("/plans").status() == 401 and second.get("/plans").status() == 200
+  })
+}
+
 test "when two requests use the same code, only one sets the password" with scenarios {
   with_server(() => {
     _ = add_user("ann")
@@ -222,6 +242,45 @@ test "the manager can withdraw an invitation, and can't remove themselves" with 
   })
 }
 
+test "a manager can't remove another manager" with scenarios {
+  with_server(() => {
+    kill()
+    start(["MANAGER_EMAIL=deputy@example.com", "MANAGER_PASSWORD=deputy password"])
+    (manager, deputy) = (log_in("manager"), log_in("deputy"))
+    expect manager.delete(user_path(manager, 1)).status() == 403
+    expect deputy.delete(user_path(deputy, 0)).status() == 403
+  })
+}
+
+test "the manager can't see or delete a user's plan" with scenarios {
+  with_server(() => {
+    (manager, ann) = (log_in("manager"), add_user("ann"))
+    path = "/plans/{save_plan(ann).text_at("id")}"
+    expect manager.get(path).status() == 404 and manager.get("{path}/tiles").status() == 404
+    expect manager.delete(path).status() == 404
+    expect manager.get("/plans").int_at("plans.size") == 0
+    expect ann.get(path).status() == 200
+  })
+}
+
+test "a plan that's saved while its user is being removed isn't left behind" with scenarios {
+  with_server(() => {
+    (manager, ann) = (log_in("manager"), add_user("ann"))
+    path = user_path(manager, 1)
+    statuses = simulate(only: [], () => {
+      tasks.map_index(3, i => if i == 1 {
+        manager.delete(path).status()
+      } else {
+        save_plan(ann).status()
+      })
+    })
+
+    expect statuses[1] == 204 and statuses[0] is 201 | 401 and statuses[2] is 201 | 401
+    wait(1m)
+    expect stored_rows("plans").is_empty()
+  })
+}
+
 test "a plan is saved once for each idempotency key, and survives a crash" with scenarios {
   with_server(() => {
     ann = add_user("ann")
@@ -255,6 +314,17 @@ test "a scan that makes no sense is refused, and isn't saved" with scenarios {
     expect save_plan(ann, name: "").status() == 400
     expect save_plan(anonymous()).status() == 401
     expect stored_rows("plans").is_empty()
+  })
+}
+
+test "a plan has at most 200 focus points, and 200 characters in its name" with scenarios {
+  with_server(() => {
+    ann = add_user("ann")
+    point = `{"x":0,"y":0,"z":50},`
+    expect save_plan(ann, "é".repeat(200), scan_json.replace(point, point.repeat(198))).status()
+      == 201
+    expect save_plan(ann, scan: scan_json.replace(point, point.repeat(199))).status() == 400
+    expect save_plan(ann, "é".repeat(201)).status() == 400
   })
 }
 
