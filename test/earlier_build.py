@@ -1,0 +1,34 @@
+#!/usr/bin/env python3
+"""Reruns plans that an earlier build saved, and expects that build's replies, byte for byte.
+
+The build of commit 7e161b5 wrote first_build/store. Each line of first_build/replies.txt is a path,
+a space, and what that build answered. The four plans have excess on both axes, heights that are
+exactly halfway, a height at the limit, and focus points that are nearly in a line.
+
+If this fails, users' saved plans have changed. Mend the code, and don't record them again.
+"""
+import json
+import shutil
+from pathlib import Path
+
+from built_server import call, logged, start
+
+RECORDED = Path(__file__).parent / "first_build"
+ANN = {"email": "ann@example.com", "password": "ann password"}
+
+replies = [line.split(b" ", 1) for line in (RECORDED / "replies.txt").read_bytes().splitlines()]
+assert len(replies) == 9
+shutil.copytree(RECORDED / "store", "data")
+
+server = start()
+try:
+    logged("listening")
+    token = json.loads(call("/login", ANN))["token"]
+    for path, expected in replies:
+        reply = call(path.decode(), token=token)
+        assert reply == expected, (path, reply)
+
+    server.terminate()
+    assert server.wait(30) == 0
+finally:
+    server.kill()

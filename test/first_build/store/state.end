@@ -1,0 +1,2 @@
+
+357325986 7939 17 2 4016

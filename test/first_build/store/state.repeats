@@ -1,0 +1,1 @@
+φ8v:N™RaΙ™Φo+εΈίύ­+Iχτέ ›{¨ι΄ƒ{·h
