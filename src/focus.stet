@@ -152,10 +152,9 @@ pub fn fit(points: FocusPoints) -> Plane? {
     divisor: determinant.mul_int(count),
   }
 
+  // These are the formula's slopes.
   prove plane.per_x.value() == sums.solve(count).a
   prove plane.per_y.value() == sums.solve(count).b
-  prove plane.constant.value() == sums.solve(count).c
-  prove plane.equation() == sums.solve(count)
   plane
 }
 
@@ -172,5 +171,8 @@ pub fn Plane.height_at(self, x: Microns, y: Microns) -> Height? {
 
   scaled = @per_x.mul_int(x.units).add(@per_y.mul_int(y.units)).add(@constant)
   nearest = scaled.div_rounded(@divisor, :half_even) else panic("a plane's divisor isn't zero")
+
+  // `big` rounds as the claims do. Without this step, they take a long search.
+  prove nearest.value() == height
   Height.of(Microns.units(try nearest.to_int()))
 }

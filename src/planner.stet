@@ -251,6 +251,8 @@ pub fn outline(scan: Scan) -> Outline {
 
   layout = lay_out(scan)
   (rows, columns) = (layout.grid.rows.count, layout.grid.columns.count)
+
+  // Each corner gets the height that a run gives it.
   proof height_of_cell(scan, layout, 0, 0)
   proof height_of_cell(scan, layout, 0, columns - 1)
   proof height_of_cell(scan, layout, rows - 1, 0)

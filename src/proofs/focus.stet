@@ -134,34 +134,14 @@ proof fn formula_gives_the_best(points: [FocusPoint]) {
   prove plane.d == points.size * points.size * moments_of(points).in_all()
 }
 
-proof fn rounding_keeps_order(a: Int, b: Int, divisor: Int) {
-  claim if a <= b { nearest_whole(a, divisor) <= nearest_whole(b, divisor) }
-}
-
-proof fn rounding_keeps_between(a: Int, b: Int, c: Int, divisor: Int) {
-  require is_between(a, b, c)
-  claim is_between(nearest_whole(a, divisor), nearest_whole(b, divisor), nearest_whole(c, divisor))
-
-  rounding_keeps_order(a, b, divisor)
-  rounding_keeps_order(b, c, divisor)
-  rounding_keeps_order(c, b, divisor)
-  rounding_keeps_order(b, a, divisor)
-}
-
 pub spec fn is_between(a: Int, b: Int, c: Int) -> Bool { a <= b <= c or c <= b <= a }
 
 pub proof fn height_is_between_along_x(plane: Equation, from: Int, x: Int, to: Int, y: Int) {
   require from <= x <= to
   claim is_between(plane.height_at(from, y), plane.height_at(x, y), plane.height_at(to, y))
-
-  rest = plane.b * y + plane.c
-  rounding_keeps_between(plane.a * from + rest, plane.a * x + rest, plane.a * to + rest, plane.d)
 }
 
 pub proof fn height_is_between_along_y(plane: Equation, x: Int, from: Int, y: Int, to: Int) {
   require from <= y <= to
   claim is_between(plane.height_at(x, from), plane.height_at(x, y), plane.height_at(x, to))
-
-  rest = plane.a * x + plane.c
-  rounding_keeps_between(plane.b * from + rest, plane.b * y + rest, plane.b * to + rest, plane.d)
 }

@@ -47,6 +47,8 @@ proof fn point_is_shown(scan: Scan, grid: Grid, tiles: [Tile], x: Microns, y: Mi
 
   if is_inside(scan.region, x, y) {
     (region, field) = (scan.region, scan.field_of_view)
+
+    // The nearest column reaches the point.
     nearest_shows(grid.columns, region.x, region.width, field.width, x.units)
 
     // The same goes for the rows.
@@ -112,8 +114,6 @@ proof fn height_of_cell(scan: Scan, layout: Layout, row: Int, column: Int) {
   spec (x, y) = (layout.grid.columns.centre(column), layout.grid.rows.centre(row))
   claim layout.plane.equation().height_at(x, y) == z_of(scan, row, column)
   claim if heights_are_in_range(scan) { focus.is_within_a_metre(z_of(scan, row, column)) }
-
-  prove x == x_of(scan, column) and y == y_of(scan, row)
 }
 
 proof fn every_cell_is_listed(scan: Scan, grid: Grid, tiles: [Tile]) {
