@@ -25,9 +25,12 @@
 - Tiles overlap by exactly the amount asked for, and what's left over hangs out equally on both
   sides of the region. So the outer tiles may image a little beyond it.
 - The first tile has the lowest x and y. Even rows run towards higher x, and odd rows run back.
+- A focus height is rounded to four decimal places, and one that's exactly halfway goes to the even
+  digit. The limit of a metre applies after that.
 - The overlap may be zero, and has to be less than both sides of the field of view.
 - A scan that's malformed or out of range gets 400. One that can't be planned gets 422, with
-  `too_many_tiles`, `focus_points_in_line` or `focus_out_of_range`. Neither is saved.
+  `too_many_tiles`, `focus_points_in_line` or `focus_out_of_range`, whichever applies first. Neither
+  is saved.
 - A plan's name has 1 to 200 characters, and needn't be unique. Plans are listed newest first.
 - Someone else's plan gets 404, as if it didn't exist.
 - An invitation lasts seven days, and a reset code an hour. Each works once, and a newer one ends

@@ -53,21 +53,47 @@ A list takes `limit`, and `from`, which is the `next` of the page before.
 
 ## How sure it is
 
-**Proved,** of the tiles that the planner works out for any scan that it accepts:
+**Proved,** of the planner, for every scan within the limits above:
+- A scan gets its tiles unless it needs over 250,000, its focus points are all in one line, or a
+  tile's focus height is beyond a metre. It's refused for the first of those that's true.
 - Every point of the region lies inside a tile, and the stage is never sent outside the region.
 - Adjacent tiles overlap by exactly the amount asked for.
-- Each tile is one grid step, along one axis, from the one before.
+- The order is serpentine, row by row from the lowest x and y, and rows and columns count from
+  there. Each tile is one grid step, along one axis, from the one before.
 - There are rows × columns tiles, and no place is imaged twice.
-- There are no more rows and columns than that overlap needs, and a scan is refused as too large
-  exactly when those make over 250,000 tiles.
-- Each focus height is within 0.05 nm of a plane whose squared error no other plane beats.
+- There are no more rows and columns than that overlap needs, and what's left over hangs out equally
+  on both sides.
+- Each focus height is on a plane whose squared error no other plane beats, rounded to the nearest
+  0.1 nm. One that's exactly halfway goes to the even digit.
+- A plan's summary has the same rows and columns as its tiles, and their lowest and highest height.
 
-It's also proved that a saved plan can be opened only for its owner, if sign-in is right about who
-is asking.
+Together these allow a scan only one list of tiles, so a change that moves a tile fails the proof
+unless it changes the claims too. The planner is also proved to finish without a panic. That leaves
+out running out of memory or time, or out of stack in the library for big numbers.
 
-**Checked on every change:** a user changes only their own plans, a saved plan is never edited, and
-nobody has more than 10,000.
+**Proved,** of the server:
+- A route saves a plan only if it can be run, and the JSON that's made for a run reads back as the
+  planner's tiles.
+- No route edits a saved plan, changes another user's plans, or makes a plan for someone else.
+- A saved plan can be opened only for its owner. Other users' plans make no difference to what
+  looking one up by its id gives, even if that's a refusal. This says nothing of timing.
 
-**Only tested:** that the tiles go row by row; which focus points are refused; a plan's summary;
-reading and writing the JSON; that a rerun gives the same tiles, and that plans survive crashes and
-disk faults; and everything about accounts, codes and mail. Mail is tested with a simulated relay.
+These trust the server library, including its store, and that sign-in is right about who is asking.
+
+**Checked when it's built:** the code calls none of the account library's ways to add a user or set
+a password, except the manager's invitation, the mailed code and the manager's own account at
+startup. That those work as they should is only tested.
+
+**Checked on every change:** nobody has more than 10,000 plans. So are the rules above about who may
+change a plan.
+
+**Only tested:**
+- Reading a scan from a request, the JSON's field names, a refusal's status and code, and that each
+  route passes on the right plan and sends the reply that was made for it.
+- That the list has just your own plans, in order, and that no route gives away that someone else
+  has one.
+- That plans survive crashes and disk faults, and are deleted with their user.
+- That plans saved by an earlier build give the same replies. test/earlier_build.py reruns four that
+  the first build saved.
+- Everything else about accounts, codes and mail. Mail is tested with a simulated relay, and
+  `SMTP_LOGIN` isn't tested at all.

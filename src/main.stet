@@ -4,10 +4,15 @@
 // What must never happen, and what stops it:
 // - A scan has a gap, too little overlap, a jump or a wrong focus height. The claims on
 //   `planner.run` rule those out.
-// - Someone gets in whom the manager didn't add. No route signs anyone up, and the one that invites
-//   takes a `Staff` caller.
-// - Someone reads another user's plan. access.stet's claims refuse that, whichever route tries.
-// - Someone changes another user's plan, or a saved plan is edited. `State.rules` refuses that.
+// - A plan is saved that can't be run. A claim below rules that out, with those on `planner.run`.
+// - A later build gives a saved plan other tiles. The claims on `planner.run` allow just one
+//   answer, and test/earlier_build.py compares it with the first build's.
+// - Someone gets in whom the manager didn't add. package.stet lets no route sign anyone up, and the
+//   one that invites takes a `Staff` caller.
+// - Someone reads another user's plan. access.stet's claims refuse that, whichever route tries, and
+//   privacy.stet proves that a lookup doesn't give one away.
+// - Someone changes another user's plan, or a saved plan is edited. `State.rules` refuses that, and
+//   every route is proved to pass it.
 // - A user's plans are kept after they're removed. `State.remove_member` won't compile until it
 //   lists every table.
 
