@@ -173,6 +173,6 @@ pub fn Plane.height_at(self, x: Microns, y: Microns) -> Height? {
   nearest = scaled.div_rounded(@divisor, :half_even) else panic("a plane's divisor isn't zero")
 
   // `big` rounds as the claims do. Without this step, they take a long search.
-  prove nearest.value() == height
+  proof only_one_is_nearest(nearest.value(), scaled.value(), @divisor.value())
   Height.of(Microns.units(try nearest.to_int()))
 }

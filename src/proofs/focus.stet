@@ -134,6 +134,19 @@ proof fn formula_gives_the_best(points: [FocusPoint]) {
   prove plane.d == points.size * points.size * moments_of(points).in_all()
 }
 
+proof fn only_one_is_nearest(quotient: Int, dividend: Int, divisor: Int) {
+  spec twice_the_error = 2 * (quotient * divisor - dividend).abs()
+
+  require divisor > 0
+  require twice_the_error < divisor or (twice_the_error == divisor and quotient % 2 == 0)
+
+  claim quotient == nearest_whole(dividend, divisor)
+
+  // The quotient was either rounded down or up.
+  prove dividend.floor_div(divisor)
+    == if quotient * divisor <= dividend { quotient } else { quotient - 1 }
+}
+
 pub spec fn is_between(a: Int, b: Int, c: Int) -> Bool { a <= b <= c or c <= b <= a }
 
 pub proof fn height_is_between_along_x(plane: Equation, from: Int, x: Int, to: Int, y: Int) {
