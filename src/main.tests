@@ -92,6 +92,24 @@ test "only the manager adds users, and only by a new email address" with scenari
   })
 }
 
+test "the manager is told when an address can't be mailed, and nobody is added" with scenarios {
+  with_server(() => {
+    manager = log_in("manager")
+    refused = manager.post("/users", `{"email":"ann@-example.com"}`)
+    expect refused.status() == 400 and refused.text_at("error") == "bad_name"
+    expect manager.get("/users").int_at("users.size") == 1
+  })
+}
+
+test "the server won't start with a manager whom no reset code could reach" with scenarios {
+  with_server(() => {
+    kill()
+    since = checkpoint()
+    start(["MANAGER_EMAIL=deputy%lab@example.com"])
+    expect since.exit_codes() == [2] and since.was_logged("MANAGER_EMAIL")
+  })
+}
+
 test "an invitation ends after a week, or when another is sent" with scenarios {
   with_server(() => {
     (replaced, expired) = (invitation_code("ann"), invitation_code("ann"))
