@@ -101,6 +101,37 @@ test "the manager is told when an address can't be mailed, and nobody is added" 
   })
 }
 
+// The account library and the mailer each have their own idea of an address. This puts each
+// printable character, and a few that aren't ASCII, in each part of one.
+test "everyone whom the manager adds is mailed, however their address is spelled" with scenarios {
+  with_server(() => {
+    manager = log_in("manager")
+    var marks = "éü．＠％。".char_list()
+    for byte in u8(32)..127 { marks.push(Char(byte)) }
+
+    for i, mark in marks {
+      for email in [
+        "{mark}a/{i}@example.com",
+        "a{i}={mark}b@example.com",
+        "a{i}@{mark}example.com",
+        "a{i}@example{mark}.com",
+      ] {
+        since = checkpoint()
+        status = manager.post("/users", json.object().put("email", email).finish()).status()
+        if status == 201 {
+          expect becomes_true(20s, () => since.outgoing_calls("MAIL").size == 1)
+        } else {
+          expect status == 400 and mark is not 'a'..='z' | 'A'..='Z' | '0'..='9' | 'é' | 'ü'
+        }
+      }
+    }
+
+    for name in ["o'brien", "ann+lab", "ann.lee", "ann_lee", "ann-lee"] {
+      _ = invitation_code(name)
+    }
+  })
+}
+
 test "the server won't start with a manager whom no reset code could reach" with scenarios {
   with_server(() => {
     kill()
