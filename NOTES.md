@@ -33,6 +33,8 @@
   is saved.
 - A plan's name has 1 to 200 characters, and needn't be unique. Plans are listed newest first.
 - Someone else's plan gets 404, as if it didn't exist.
+- An address that mail can't be sent to, such as one with `%` or `!` before its `@`, gets 400 with
+  `bad_name`. The server won't start with one in `MANAGER_EMAIL`.
 - An invitation lasts seven days, and a reset code an hour. Each works once, and a newer one ends
   it. Adding someone again before they've accepted sends a new invitation.
 - Asking for a reset gets 202 whether or not the address is a user's, and mails nothing while that

@@ -16,6 +16,9 @@ pub fn sender() -> smtp.Address {
     else fail settings.invalid("MAIL_FROM", "isn't set")
 }
 
+// The account library accepts addresses that the mailer doesn't, such as one with a % in it.
+pub fn can_mail(email: Str) -> Bool { smtp.Address.parse_international(email) is not none }
+
 fn how_to_use(code: Str) -> Text {
   "To choose a password, POST it to /password with this code, which works once.\n\nCode: {code}\n"
 }

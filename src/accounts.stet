@@ -1,11 +1,13 @@
 // Who can get in. Nobody joins by themselves: the manager adds each user, who then chooses a
 // password with a mailed code. So the manager never knows a user's password.
+import error
 import json { Json }
 import server/account
 import server/http { Anyone, Created, NoLimit, Request, Response, SignedIn, Staff }
 import server/members { Member }
 import server/password_reset
 import server/verbs { Verbs }
+import ./account_mail
 import ./paging { PageQuery }
 import ./state { database, State }
 
@@ -41,6 +43,10 @@ fn user_of(member: Member) -> User {
 
 // Adding someone again before they've chosen a password sends them a new code.
 fn invite(manager: Staff<Text>, request: Request, new: NewUser) -> Response {
+  if not account_mail.can_mail(new.email) {
+    fail error.bad_request("Mail can't be sent to that address.", code: "bad_name")
+  }
+
   database.write(request, manager, (_, tx) => {
     member = password_reset.invite(edit tx, new.email, members.as_staff(manager), database)
     Created(user_of(member)).respond()

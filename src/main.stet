@@ -72,6 +72,9 @@ fn main() {
   // Check the settings first, since opening the data may upgrade it, and that can't be undone.
   http_config.validate(host)
   _ = account_mail.relay()
+  if settings.text("MANAGER_EMAIL") is some(email) and not account_mail.can_mail(email) {
+    fail settings.invalid("MANAGER_EMAIL", "mail can't be sent to that address")
+  }
 
   options = saved_state.Options { members: members.Options { names: :confirmed_emails } }
   with saved_state.Store = database.open(options) {
