@@ -202,6 +202,23 @@ test "a reset code goes only to its user, and a stranger gets the same answer" w
   })
 }
 
+test "behind a proxy, a stranger who floods the reset route shuts out only themselves"
+    with scenarios {
+  with_server(() => {
+    _ = add_user("ann")
+    start(["HOSTS=planner.example.com"])  // What README.md says to set behind a proxy.
+
+    stranger = anonymous().with_header("x-forwarded-for", "203.0.113.9")
+    replies =
+      List.filled_by(70, _ => stranger.post("/password/forgot", `{"email":"x@example.com"}`))
+    expect replies[69].status() == 429
+
+    (ann, since) = (anonymous().with_header("x-forwarded-for", "198.51.100.7"), checkpoint())
+    expect ann.post("/password/forgot", `{"email":"ann@example.com"}`).status() == 202
+    expect set_password(mailed_code(since, "ann"), "a new password").status() == 204
+  })
+}
+
 test "a reset code ends after an hour" with scenarios {
   with_server(() => {
     _ = add_user("ann")
