@@ -14,8 +14,11 @@ The facility manager adds users by email, and users set or reset a password with
 `SMTP=log` prints mail instead of sending it. In real use, set `SMTP` to the relay's `HOST:PORT`,
 which has to offer TLS, and `SMTP_LOGIN` to `user:password@HOST` if it needs a login. `MANAGER_EMAIL`
 and `MANAGER_PASSWORD` create the manager's account, once. `HOST`, `PORT` and `DATA` default to
-127.0.0.1, 8080 and `data`. It serves plain HTTP, so put it behind a TLS proxy, and list the names
-that it answers to in `HOSTS`.
+127.0.0.1, 8080 and `data`.
+
+It serves plain HTTP, so put it behind a TLS proxy that adds `X-Forwarded-For`. List the names that
+it answers to in `HOSTS`, and set `STET_BEHIND_PROXY=https`. Without that setting all callers share
+one rate limit, so one stranger could stop everyone's password resets.
 
 The manager logs in and adds Ann, who chooses a password with the code that she's mailed:
 

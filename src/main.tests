@@ -206,7 +206,7 @@ test "behind a proxy, a stranger who floods the reset route shuts out only thems
     with scenarios {
   with_server(() => {
     _ = add_user("ann")
-    start(["HOSTS=planner.example.com"])  // What README.md says to set behind a proxy.
+    start(["HOSTS=planner.example.com", "STET_BEHIND_PROXY=https"])  // as README.md says
 
     stranger = anonymous().with_header("x-forwarded-for", "203.0.113.9")
     replies =
