@@ -14,3 +14,7 @@ limits src/main.stet
   nobody may use server/members except members.add_admin_from_env, members.as_staff, members.identify_caller, members.log_in, members.log_out, members.login_in, members.on_removed, members.remove_account, members.Members.list
   nobody may use server/password_reset except password_reset.finish, password_reset.invite, password_reset.mail_codes, password_reset.request_code
   only src/main may use members.add_admin_from_env
+  // This has its own ways to sign up and to change a password.
+  nobody may use server/backend
+  // Among these are the ways to get an `Operator`, with which code can act as any user.
+  nobody may use other opt-outs
