@@ -71,6 +71,11 @@ fn describe(id: Str, saved: SavedPlan) -> PlanResponse {
 }
 
 fn create(caller: SignedIn<Text>, request: Request, new: NewPlan) -> Response {
+  // What's saved is what the user sent.
+  claim before Private<SavedPlan>.new(_, saved) {
+    saved.name == new.name and saved.scan == new.scan
+  }
+
   database.write(request, caller, (state, tx) => {
     viewer = access.writer_for(tx)
     id = tx.new_id()
