@@ -12,9 +12,10 @@ The facility manager adds users by email, and users set or reset a password with
       MANAGER_EMAIL=manager@example.com MANAGER_PASSWORD='a long password' tmp/planner
 
 `SMTP=log` prints mail instead of sending it. In real use, set `SMTP` to the relay's `HOST:PORT`,
-which has to offer TLS, and `SMTP_LOGIN` to `user:password@HOST` if it needs a login. `MANAGER_EMAIL`
-and `MANAGER_PASSWORD` create the manager's account, once. `HOST`, `PORT` and `DATA` default to
-127.0.0.1, 8080 and `data`.
+which has to offer TLS, and `SMTP_LOGIN` to `user:password@HOST` if it needs a login. If its
+certificate comes from an in-house authority, set `SSL_CERT_FILE` to that authority's PEM file.
+`MANAGER_EMAIL` and `MANAGER_PASSWORD` create the manager's account, once. `HOST`, `PORT` and `DATA`
+default to 127.0.0.1, 8080 and `data`.
 
 It serves plain HTTP, so put it behind a TLS proxy that adds `X-Forwarded-For`. List the names that
 it answers to in `HOSTS`, and set `STET_BEHIND_PROXY=https`. Without that setting all callers share
@@ -98,5 +99,5 @@ change a plan.
 - That plans survive crashes and disk faults, and are deleted with their user.
 - That plans saved by an earlier build give the same replies. test/earlier_build.py reruns four that
   the first build saved.
-- Everything else about accounts, codes and mail. Mail is tested with a simulated relay, and
-  `SMTP_LOGIN` isn't tested at all.
+- Everything else about accounts, codes and mail. Mail is tested with a simulated relay, and by
+  test/relay.py with one that needs TLS and a login. That script needs `openssl`.

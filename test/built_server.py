@@ -35,8 +35,7 @@ def logged(marker):
     raise TimeoutError(f"the server never printed {marker!r}")
 
 
-def start():
+def start(**settings):
+    env = os.environ | SETTINGS | settings
     with open("server.log", "w") as log:
-        return subprocess.Popen(
-            [os.environ["PROGRAM"]], env=os.environ | SETTINGS, stdout=log, stderr=log
-        )
+        return subprocess.Popen([os.environ["PROGRAM"]], env=env, stdout=log, stderr=log)
