@@ -93,7 +93,8 @@ change a plan.
 
 **Only tested:**
 - Reading a scan from a request, the JSON's field names, a refusal's status and code, and that each
-  route passes on the right plan and sends the reply that was made for it.
+  route passes on the right plan and sends the reply that was made for it. test/model.py compares
+  the replies for a thousand random scans with exact arithmetic.
 - That the list has just your own plans, in order, and that no route gives away that someone else
   has one.
 - That plans survive crashes and disk faults, and are deleted with their user.
