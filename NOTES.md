@@ -37,6 +37,10 @@
   `bad_name`. The server won't start with one in `MANAGER_EMAIL`.
 - An invitation lasts seven days, and a reset code an hour. Each works once, and a newer one ends
   it. Adding someone again before they've accepted sends a new invitation.
+- Asking for a reset for someone who hasn't accepted yet replaces their invitation with a new one,
+  for seven more days. Once it has ended, only the manager can send another.
+- A mail that fails is tried again for three days, unless the relay refuses it for good. Only the
+  server's log says that it was given up.
 - Asking for a reset gets 202 whether or not the address is a user's, and mails nothing while that
   user has an unused code that's under ten minutes old. Setting a password ends their sessions.
 - Removing a user deletes their plans. A manager can't remove themselves or another manager, and

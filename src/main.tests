@@ -154,6 +154,36 @@ test "an invitation ends after a week, or when another is sent" with scenarios {
   })
 }
 
+test "asking for a reset renews an invitation, but not one that has ended" with scenarios {
+  with_server(() => {
+    (first, _) = (invitation_code("ann"), invitation_code("bo"))
+    wait(6 * day)
+    renewed = reset_code("ann")
+    expect set_password(first, "ann password").status() == 403
+
+    wait(6 * day)
+    since = checkpoint()
+    expect forgot_password("bo").status() == 202
+    wait(1m)
+    expect since.outgoing_calls("MAIL").is_empty()
+    expect set_password(renewed, "ann password").status() == 204
+  })
+}
+
+test "a mail is given up after three days, and the manager can then invite again" with scenarios {
+  with_server(() => {
+    set_peer("smtp", :down)
+    expect invite(log_in("manager"), "ann").status() == 201
+    wait(3 * day + 2h)
+
+    since = checkpoint()
+    set_peer("smtp", :ok)
+    wait(2h)
+    expect since.outgoing_calls("MAIL").is_empty()
+    expect add_user("ann").get("/plans").status() == 200
+  })
+}
+
 test "an invitation is sent after the relay has been down, and the server too" with scenarios {
   with_server(() => {
     set_peer("smtp", :down)
