@@ -1,14 +1,25 @@
 # Notes
 
 ## Open questions
+- **Should a plan be refused when its heights are far from the measured ones?** Focus points that
+  are bunched together, or nearly in a line, give such heights, which could drive the objective into
+  the sample. Over a 10 mm square, (0, 0, 50), (5000, 5002, 51) and (10000, 10000, 50) give heights
+  from -4,900 to 5,000 µm. That is the least-squares plane, so it's accepted. The only warning is
+  the plan's `lowest_z` and `highest_z`. Refusing it needs a margin from the facility.
+- **How does a manager leave?** Nobody can remove one. A new `MANAGER_EMAIL` adds a second manager,
+  and the first can still log in and remove users, which deletes their plans. Nor does naming an
+  existing user there make them a manager. Letting managers remove each other would settle it, but
+  then one stolen account could lock out the rest.
+- **May anyone renew an invitation?** Anyone who knows the address can, by asking for a reset, and
+  can do so for ever. The new code goes only to that address, and ends the old one. The alternative
+  is that someone who loses their invitation has to ask the manager.
 - **Is the overlap a length or a percentage?** The spec says "amount", so it's a length in
   micrometres, the same along both axes.
 - **Does a rerun need fresh focus points?** Here it gives the same tiles again. For a sample that
   was remounted, the user sends the saved scan with new points, which makes a new plan.
 - **What are the instrument's limits of travel?** The spec gives none, so a plan isn't checked
-  against them. Focus points that are bunched together, or nearly in a line, can give heights far
-  from any that were measured. So a plan gives its lowest and highest focus height for the user
-  to check, and is refused only if one is beyond a metre.
+  against them. It's refused only if a focus height is beyond a metre. A region that starts at a
+  metre and is a metre wide has tiles nearly two metres out.
 - **May the manager see users' plans?** The spec doesn't say so, so they may not.
 
 ## Rules that must always hold

@@ -38,9 +38,12 @@ With the token from her login, she saves a plan, and gets its tiles by the id th
 
 The first of her six tiles is `{"row":0,"column":0,"x":50.0000,"y":40.0000,"z":49.7000}`.
 
-Every length is in micrometres, with at most three decimal places, and within a metre. A region's
-`x` and `y` are its lowest corner, and a tile's are its centre. A plan takes 3 to 200 focus points,
-which can't all be in one line, and has at most 250,000 tiles.
+Every length is in micrometres. Those that you send have at most three decimal places, and are
+within a metre. A region's `x` and `y` are its lowest corner, and a tile's are its centre. A plan
+takes 3 to 200 focus points, which can't all be in one line, and has at most 250,000 tiles.
+
+Spread the focus points over the region, and check the plan's `lowest_z` and `highest_z` before you
+run it. Points that are nearly in a line can give heights that are millimetres off.
 
 | Route | Who | What it does |
 |-|-|-|
@@ -76,9 +79,10 @@ unless it changes the claims too. The planner is also proved to finish without a
 out running out of memory or time, or out of stack in the library for big numbers.
 
 **Proved,** of the server:
-- A route saves a plan only if it can be run, and the JSON that's made for a run reads back as the
-  planner's tiles.
-- No route edits a saved plan, changes another user's plans, or makes a plan for someone else.
+- A route saves a plan only if it can be run, and `POST /plans` saves the name and scan that it was
+  given. The JSON that's made for a run reads back as the planner's tiles.
+- No route edits a saved plan in place, or makes a plan for someone else. None changes another
+  user's plans, though removing a user has theirs deleted afterwards.
 - A saved plan can be opened only for its owner. Other users' plans make no difference to what
   looking one up by its id gives, even if that's a refusal. This says nothing of timing.
 
@@ -86,7 +90,8 @@ These trust the server library, including its store, and that sign-in is right a
 
 **Checked when it's built:** the code calls none of the account library's ways to add a user or set
 a password, except the manager's invitation, the mailed code and the manager's own account at
-startup. That those work as they should is only tested.
+startup. That those work as they should is only tested. Nor can the code take the library's right to
+act as any user.
 
 **Checked on every change:** nobody has more than 10,000 plans. So are the rules above about who may
 change a plan.
@@ -98,6 +103,7 @@ change a plan.
 - That the list has just your own plans, in order, and that no route gives away that someone else
   has one.
 - That plans survive crashes and disk faults, and are deleted with their user.
+- That a deleted plan's id isn't given to another. The proofs would allow a route that did that.
 - That plans saved by an earlier build give the same replies. test/earlier_build.py reruns four that
   the first build saved.
 - Everything else about accounts, codes and mail. Mail is tested with a simulated relay, and by

@@ -496,6 +496,17 @@ test "plans are listed in pages, newest first" with scenarios {
   })
 }
 
+test "a deleted plan's id isn't given to a later one" with scenarios {
+  with_server(() => {
+    ann = add_user("ann")
+    path = "/plans/{save_plan(ann).text_at("id")}"
+    expect ann.delete(path).status() == 204
+    kill()
+    start([])
+    expect save_plan(ann).status() == 201 and ann.get(path).status() == 404
+  })
+}
+
 // With `only: []` there are no faults, and just the order of the server's tasks changes.
 test "when two requests delete the same plan, only one succeeds" with scenarios {
   with_server(() => {
