@@ -413,6 +413,28 @@ test "a scan that makes no sense is refused, and isn't saved" with scenarios {
   })
 }
 
+fn expect_too_many_places(reply: Reply, field: Str) {
+  expect reply.status() == 400 and reply.text_at("field") == field
+  expect reply.text_at("message") == "{field}: must have at most 3 decimal places"
+}
+
+test "a length with too many decimal places is told that the limit is three" with scenarios {
+  with_server(() => {
+    ann = add_user("ann")
+    for z in ["50.1234", "50.12345", "50.123456789012345", "5.012345e1"] {
+      refused = save_plan(ann, scan: scan_json.replace(`"z":50`, "\"z\":{z}"))
+      expect_too_many_places(refused, "scan.focus_points[0].z")
+    }
+
+    for z in ["50.123", "50.12300"] {
+      expect save_plan(ann, scan: scan_json.replace(`"z":50`, "\"z\":{z}")).status() == 201
+    }
+
+    wide = scan_json.replace(`"width":100`, `"width":100.00000000000001`)
+    expect_too_many_places(save_plan(ann, scan: wide), "scan.field_of_view.width")
+  })
+}
+
 test "a plan has at most 200 focus points, and 200 characters in its name" with scenarios {
   with_server(() => {
     ann = add_user("ann")
