@@ -435,6 +435,54 @@ test "a length with too many decimal places is told that the limit is three" wit
   })
 }
 
+// Each length in `scan_json`, as its field, the text before it, and its value.
+const lengths: List<(Text, Text, Int)> = [
+  ("region.x", `"region":{"x":`, 0),
+  ("region.y", `"region":{"x":0,"y":`, 0),
+  ("region.width", `"width":`, 280),
+  ("region.height", `"height":`, 150),
+  ("field_of_view.width", `"width":`, 100),
+  ("field_of_view.height", `"height":`, 80),
+  ("overlap", `"overlap":`, 10),
+  ("focus_points[0].x", `[{"x":`, 0),
+  ("focus_points[1].y", `"x":200,"y":`, 0),
+  ("focus_points[2].z", `"z":`, 48),
+]
+
+// Ways to write the number that's one in the given decimal place above `whole`.
+fn spellings(whole: Int, place: Int) -> List<Text> {
+  fraction = "0".repeat(place - 1) + "1"
+  digits = if whole == 0 { "1" } else { "{whole}{fraction}" }
+  [
+    "{whole}.{fraction}",
+    "{whole}.{fraction}000000000000000000000",
+    "\"{whole}.{fraction}\"",
+    "{digits}e-{place}",
+    "0.000{digits}E{digits.size + 3 - place}",
+  ]
+}
+
+test "a length's value decides the answer, whichever it is and however it's written"
+    with scenarios {
+  with_server(() => {
+    ann = add_user("ann")
+    for (field, lead, whole) in lengths {
+      for place in [1, 2, 3, 4, 5, 6, 15, 19, 400] {
+        for written in spellings(whole, place) {
+          reply = save_plan(ann, scan: scan_json.replace("{lead}{whole}", "{lead}{written}"))
+          if place <= 3 {
+            expect reply.status() == 201
+            expect reply.json_at("scan.{field}".replace("[", ".").replace("]", ""))
+              == "{whole}.{"0".repeat(place - 1)}1{"0".repeat(4 - place)}"
+          } else {
+            expect_too_many_places(reply, "scan.{field}")
+          }
+        }
+      }
+    }
+  })
+}
+
 test "a plan has at most 200 focus points, and 200 characters in its name" with scenarios {
   with_server(() => {
     ann = add_user("ann")
