@@ -483,6 +483,22 @@ test "a length's value decides the answer, whichever it is and however it's writ
   })
 }
 
+test "a number that's refused for another reason is still given that reason" with scenarios {
+  with_server(() => {
+    ann = add_user("ann")
+    for (good, bad, message) in [
+      (`"overlap":10`, `"overlap":1e300`, "scan.overlap: is out of range"),
+      (`"overlap":10`, `"overlap":2.00000012345e6`, "scan.overlap: is out of range"),
+      (`"overlap":10`, `"overlap":1000000.001`, "scan.overlap: must be 0 to 1000000"),
+      (`"overlap":10`, `"gap":1.23456,"overlap":1.23456`, "scan.gap: isn't a known field"),
+      (`{"width":100,"height":80}`, "1.23456", "scan.field_of_view: must be an object"),
+    ] {
+      refused = save_plan(ann, scan: scan_json.replace(good, bad))
+      expect refused.status() == 400 and refused.text_at("message") == message
+    }
+  })
+}
+
 test "a plan has at most 200 focus points, and 200 characters in its name" with scenarios {
   with_server(() => {
     ann = add_user("ann")

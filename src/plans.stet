@@ -8,6 +8,7 @@ import ./access
 import ./focus { Height }
 import ./grid { max_tiles }
 import ./paging { PageQuery }
+import ./places
 import ./planner
 import ./scan { Scan }
 import ./state { database, PlanName, SavedPlan }
@@ -70,12 +71,20 @@ fn describe(id: Str, saved: SavedPlan) -> PlanResponse {
   }
 }
 
-fn create(caller: SignedIn<Text>, request: Request, new: NewPlan) -> Response {
+fn create(
+  caller: SignedIn<Text>,
+  request: Request,
+  body: http.Body,
+  sent: http.Later<NewPlan>,
+) -> Response {
   // What's saved is what the user sent.
   claim before Private<SavedPlan>.new(_, saved) {
-    saved.name == new.name and saved.scan == new.scan
+    any http.Later<NewPlan>.read(_) returned given {
+      saved.name == given.name and saved.scan == given.scan
+    }
   }
 
+  new = sent.read() catch refusal { fail places.reword<NewPlan>(refusal, body.bytes) }
   database.write(request, caller, (state, tx) => {
     viewer = access.writer_for(tx)
     id = tx.new_id()
