@@ -33,6 +33,7 @@ import ./accounts
 import ./planner
 import ./plans
 import ./privacy
+import ./scan { Margin, Microns }
 import ./state { database, SavedPlan }
 
 // A saved plan can only be read for its owner, once they've signed in or in a change that's made
@@ -56,6 +57,16 @@ fn sign_in(request: http.SignInRequest) -> auth.SignIn<Text> {
   members.identify_caller(request, database.members())
 }
 
+// `settings` would take an empty value as unset, and 100 may be more than the facility meant.
+fn focus_margin() -> Margin {
+  given = Env.get("FOCUS_MARGIN") else return 100
+  if Microns.read(given.trim()) is some(length) and Margin.of(length) is some(margin) {
+    return margin
+  }
+
+  fail settings.invalid("FOCUS_MARGIN", "must be 0 to 1000000, with at most 3 decimal places")
+}
+
 // HOSTS lists the names that the server answers to, and DATA is the folder for its data.
 fn main() {
   system.private_file_modes()  // so that this machine's other users can't read what it saves
@@ -72,12 +83,13 @@ fn main() {
   // Check the settings first, since opening the data may upgrade it, and that can't be undone.
   http_config.validate(host)
   _ = account_mail.relay()
+  margin = focus_margin()
   if settings.text("MANAGER_EMAIL") is some(email) and not account_mail.can_mail(email) {
     fail settings.invalid("MANAGER_EMAIL", "mail can't be sent to that address")
   }
 
   options = saved_state.Options { members: members.Options { names: :confirmed_emails } }
-  with saved_state.Store = database.open(options) {
+  with saved_state.Store = database.open(options), settings.Given = settings.give(margin) {
     members.add_admin_from_env("MANAGER_EMAIL", "MANAGER_PASSWORD", database, accounts.manager_role)
 
     // Up to four cores serve requests. They share what's provided above, and each has its own

@@ -542,6 +542,96 @@ test "a plan gives its range of focus heights, and is refused if it has none" wi
   })
 }
 
+// The sample scan with other points. Its heights rise along x from 0, through the one that's given.
+fn sloping(x: Str, z: Str) -> Text {
+  scan_json
+    .replace(`"z":50`, `"z":0`)
+    .replace(`"x":200,"y":0,"z":52`, "\"x\":{x},\"y\":0,\"z\":{z}")
+    .replace(`"z":48`, `"z":0`)
+}
+
+fn is_beyond_margin(reply: Reply) -> Bool {
+  reply.status() == 422 and reply.text_at("error") == "focus_beyond_margin"
+}
+
+const nearly_in_line = """
+  \{"region":\{"x":0,"y":0,"width":10000,"height":10000},
+  "field_of_view":\{"width":1000,"height":1000},"overlap":100,
+  "focus_points":[\{"x":0,"y":0,"z":50},\{"x":5000,"y":5002,"z":51},\{"x":10000,"y":10000,"z":50}]}
+  """
+
+test "heights far from the measured ones are refused, unless the margin allows them"
+    with scenarios {
+  with_server(() => {
+    ann = add_user("ann")
+    refused = save_plan(ann, scan: nearly_in_line)
+    expect is_beyond_margin(refused)
+    expect refused.text_at("message")
+      == "The tiles' focus heights would be -4450 to 4550 µm, and the allowed range is -50 to 151 µm."
+        + " Measure points nearer the region's corners."
+
+    start(["FOCUS_MARGIN=4499.999"])
+    expect is_beyond_margin(save_plan(ann, scan: nearly_in_line))
+    expect ann.get("/plans").int_at("plans.size") == 0
+
+    start(["FOCUS_MARGIN=4500"])
+    saved = save_plan(ann, scan: nearly_in_line)
+    expect saved.status() == 201
+    expect saved.json_at("lowest_z") == "-4450.0000" and saved.json_at("highest_z") == "4550.0000"
+  })
+}
+
+test "the margin is 100 if it isn't set, and exactly that is accepted, above or below"
+    with scenarios {
+  with_server(() => {
+    ann = add_user("ann")
+    for (sign, field) in [("", "highest_z"), ("-", "lowest_z")] {
+      saved = save_plan(ann, scan: sloping("130", "{sign}130"))
+      expect saved.status() == 201 and saved.json_at(field) == "{sign}230.0000"
+      expect is_beyond_margin(save_plan(ann, scan: sloping("129.999", "{sign}129.999")))
+    }
+
+    expect stored_rows("plans").size == 2
+  })
+}
+
+test "a height is rounded before it's compared with the margin" with scenarios {
+  with_server(() => {
+    (ann, sign) = (add_user("ann"), each("", "-"))
+    start(["FOCUS_MARGIN=0"])
+
+    // The last column is at 0.00104545… in the first of these, and at 0.00105504… in the second.
+    expect save_plan(ann, scan: sloping("220", "{sign}0.001")).status() == 201
+    expect is_beyond_margin(save_plan(ann, scan: sloping("218", "{sign}0.001")))
+  })
+}
+
+test "a height that's beyond a metre is refused for that, and not for the margin" with scenarios {
+  with_server(() => {
+    refused = save_plan(add_user("ann"), scan: sloping("0.001", "10"))
+    expect refused.status() == 422 and refused.text_at("error") == "focus_out_of_range"
+  })
+}
+
+test "a saved plan gives the same replies after the margin has been narrowed" with scenarios {
+  with_server(() => {
+    (ann, steep) = (add_user("ann"), sloping("130", "130"))
+    saved = save_plan(ann.with_header("idempotency-key", "k"), scan: steep)
+    path = "/plans/{saved.text_at("id")}"
+    tiles = ann.get("{path}/tiles")
+    expect tiles.int_at("tiles.size") == 6
+
+    start(["FOCUS_MARGIN=0"])
+    expect ann.get(path).body == saved.body and ann.get("{path}/tiles").body == tiles.body
+    expect save_plan(ann.with_header("idempotency-key", "k"), scan: steep).body == saved.body
+    expect is_beyond_margin(save_plan(ann, scan: steep))
+
+    level = save_plan(ann)
+    expect level.status() == 201
+    expect level.json_at("lowest_z") == "48.3000" and level.json_at("highest_z") == "51.5000"
+  })
+}
+
 test "a rerun gives the same tiles, even after a restart" with scenarios {
   with_server(() => {
     ann = add_user("ann")

@@ -1,16 +1,18 @@
 // The routes for each user's saved plans.
 import error
 import json { Json }
+import settings
 import server/http { Created, Reply, Request, Response, SignedIn }
 import server/private_rows { Private }
 import server/verbs { Verbs }
 import ./access
 import ./focus { Height }
 import ./grid { max_tiles }
+import ./margin
 import ./paging { PageQuery }
 import ./places
 import ./planner
-import ./scan { Scan }
+import ./scan { Margin, Scan }
 import ./state { database, PlanName, SavedPlan }
 
 pub fn add_routes(edit router: http.Router<Text>) {
@@ -44,6 +46,18 @@ fn refusal_error(refusal: planner.Refusal) -> error.Error {
     :focus_out_of_range =>
       error.new(422, "A tile's focus height would be beyond a metre.", code: "focus_out_of_range")
   }
+}
+
+// These are floats so that they're written without trailing zeros. Each has few enough digits to
+// come out exactly.
+fn margin_error(plan: PlanResponse, beyond: margin.BeyondMargin) -> error.Error {
+  (lowest, highest) = (F64(plan.lowest_z), F64(plan.highest_z))
+  (low, high) = (F64(beyond.lowest_allowed), F64(beyond.highest_allowed))
+  error.new(
+    422,
+    "The tiles' focus heights would be {lowest} to {highest} µm, and the allowed range is {low} to {high} µm. Measure points nearer the region's corners.",
+    code: "focus_beyond_margin",
+  )
 }
 
 // Fails with 422 if the scan can't be planned.
@@ -90,6 +104,11 @@ fn create(
     id = tx.new_id()
     saved = SavedPlan { name: new.name, created_at: tx.now, scan: new.scan }
     described = describe(id, saved)
+    focus_margin = settings.Given<Margin>.get()
+    margin.check(saved.scan, described.lowest_z, described.highest_z, focus_margin) catch beyond {
+      fail margin_error(described, beyond)
+    }
+
     state.plans.insert(viewer.key(id), Private(tx.user_id, saved))
     Created(described).respond()
   })

@@ -11,6 +11,9 @@ pub type Coordinate = Measured where -1_000_000 <= it <= 1_000_000
 pub type Length = Measured where 0.001 <= it <= 1_000_000
 pub type Overlap = Measured where 0 <= it <= 1_000_000
 
+// How far a tile's focus height may be outside the measured heights. The facility sets it.
+pub type Margin = Measured where 0 <= it <= 1_000_000
+
 // (x, y) is the corner with the lowest coordinates.
 pub data Region { x: Coordinate, y: Coordinate, width: Length, height: Length }
 

@@ -6,6 +6,7 @@ store, the replies' fields and a refusal's code. The model's lengths are in nano
 """
 import json
 import random
+import re
 import urllib.error
 from collections import Counter
 from fractions import Fraction
@@ -54,6 +55,11 @@ def model(xs, ys, points):
     return tiles
 
 
+def allowed_heights(points, margin):
+    measured = [z for _, _, z in points]
+    return Fraction(min(measured) - margin, 1000), Fraction(max(measured) + margin, 1000)
+
+
 def micrometres(**lengths):
     return {name: length / 1000 for name, length in lengths.items()}
 
@@ -62,7 +68,17 @@ def ask(path, token, body=None):
     return json.loads(call(path, body, token), parse_float=Fraction)
 
 
-def try_one_scan(token):
+def refusal_message(token, scan, code):
+    try:
+        ask("/plans", token, {"name": "slide", "scan": scan})
+    except urllib.error.HTTPError as refusal:
+        body = json.load(refusal)
+        assert (refusal.code, body["error"]) == (422, code), scan
+        return body["message"]
+    raise AssertionError((code, scan))
+
+
+def try_one_scan(token, margin):
     scale = 10 ** rng.randint(0, 9)
     x, y = rng.randint(-scale, scale), rng.randint(-scale, scale)
     across, up = rng.randint(1, scale), rng.randint(1, scale)
@@ -84,29 +100,42 @@ def try_one_scan(token):
 
     xs, ys = centres(x, width, across, overlap), centres(y, height, up, overlap)
     tiles = model(xs, ys, points)
-    try:
-        plan = ask("/plans", token, {"name": "slide", "scan": scan})
-    except urllib.error.HTTPError as refusal:
-        assert (refusal.code, json.load(refusal)["error"]) == (422, tiles), scan
+    if isinstance(tiles, str):
+        refusal_message(token, scan, tiles)
         return tiles
 
+    heights = [tile["z"] for tile in tiles]
+    low, high = allowed_heights(points, margin)
+    if not all(low <= z <= high for z in heights):
+        message = refusal_message(token, scan, "focus_beyond_margin")
+        numbers = [Fraction(number) for number in re.findall(r"-?\d[\d.]*", message)]
+        assert numbers == [min(heights), max(heights), low, high], (scan, message)
+        return "focus_beyond_margin"
+
+    plan = ask("/plans", token, {"name": "slide", "scan": scan})
     size = {"name": "slide", "rows": len(ys), "columns": len(xs)}
     assert ask(f"/plans/{plan['id']}/tiles", token) == size | {"tiles": tiles}, scan
-    heights = [tile["z"] for tile in tiles]
     summary = size | {"tile_count": len(tiles), "lowest_z": min(heights), "highest_z": max(heights)}
     assert {name: plan[name] for name in summary} == summary, scan
     assert ask(f"/plans/{plan['id']}", token) == plan, scan
     return "planned"
 
 
-server = start()
-try:
-    logged("listening")
-    token = json.loads(call("/login", MANAGER))["token"]
-    outcomes = Counter(try_one_scan(token) for _ in range(1000))
-    assert len(outcomes) == 3 and outcomes["planned"] > 800, outcomes
+def try_scans(count, margin):
+    server = start(FOCUS_MARGIN=str(margin / 1000))
+    try:
+        logged("listening")
+        token = json.loads(call("/login", MANAGER))["token"]
+        outcomes = Counter(try_one_scan(token, margin) for _ in range(count))
+        server.terminate()
+        assert server.wait(30) == 0
+        return outcomes
+    finally:
+        server.kill()
 
-    server.terminate()
-    assert server.wait(30) == 0
-finally:
-    server.kill()
+
+outcomes = try_scans(1000, METRE)
+assert len(outcomes) == 4 and outcomes["planned"] > 800, outcomes
+for margin in [0, 1, 12_345]:
+    outcomes = try_scans(200, margin)
+    assert min(outcomes["planned"], outcomes["focus_beyond_margin"]) > 20, outcomes
