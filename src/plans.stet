@@ -13,7 +13,7 @@ import ./paging { PageQuery }
 import ./places
 import ./planner
 import ./scan { Margin, Scan }
-import ./state { database, PlanName, SavedPlan }
+import ./state { database, max_plans, PlanName, SavedPlan, too_many_plans }
 
 pub fn add_routes(edit router: http.Router<Text>) {
   router.write("POST /plans", create)
@@ -104,6 +104,10 @@ fn create(
     id = tx.new_id()
     saved = SavedPlan { name: new.name, created_at: tx.now, scan: new.scan }
     described = describe(id, saved)
+
+    // `State.rules` refuses this too, but only afterwards, and it has to come before the margin.
+    if state.plans.count_under(tx.user_id) >= max_plans { fail error.conflict("{too_many_plans}") }
+
     focus_margin = settings.Given<Margin>.get()
     margin.check(saved.scan, described.lowest_z, described.highest_z, focus_margin) catch beyond {
       fail margin_error(described, beyond)

@@ -7,6 +7,9 @@ import ./scan { Scan }
 
 pub type PlanName = Text where 1 <= it.char_count() <= 200, "must have 1 to 200 characters"
 
+pub const max_plans = 10_000
+pub const too_many_plans: Literal = "You have too many plans."
+
 // The tiles aren't stored, since the scan determines them.
 pub data SavedPlan { name: PlanName, created_at: Moment, scan: Scan }
 
@@ -45,11 +48,7 @@ pub State is saved_state.Stored {
 
     // A request may break this rule. It has a message, so that gets 409 and not 500.
     plan_count = plans.count_under(tx.user_id)
-    within_limit = plan_count <= 10_000 or plan_count <= before.plans.count_under(tx.user_id)
-    tx.guard_rule(
-      "a user has at most 10,000 plans",
-      within_limit,
-      message: "You have too many plans.",
-    )
+    within_limit = plan_count <= max_plans or plan_count <= before.plans.count_under(tx.user_id)
+    tx.guard_rule("a user has at most 10,000 plans", within_limit, message: too_many_plans)
   }
 }

@@ -1,0 +1,44 @@
+#!/usr/bin/env python3
+"""Has several clients race to fill one user's quota, and checks which refusal then comes first."""
+import json
+import urllib.error
+from collections import Counter
+from concurrent.futures import ThreadPoolExecutor
+
+from built_server import MANAGER, call, logged, start
+
+FULL = (409, "conflict", "You have too many plans.")
+
+
+def save(token, x):
+    """The plane gets steeper as x falls, until at 0 the points are in a line."""
+    scan = {
+        "region": {"x": 0, "y": 0, "width": 280, "height": 150},
+        "field_of_view": {"width": 100, "height": 80},
+        "overlap": 10,
+        "focus_points": [dict(zip("xyz", p)) for p in [(0, 0, 50), (x, 0, 52), (0, 100, 48)]],
+    }
+    try:
+        call("/plans", {"name": "slide", "scan": scan}, token)
+    except urllib.error.HTTPError as refusal:
+        body = json.load(refusal)
+        return refusal.code, body["error"], body["message"]
+    return "saved"
+
+
+server = start()
+try:
+    logged("listening")
+    token = json.loads(call("/login", MANAGER))["token"]
+    with ThreadPoolExecutor(8) as pool:
+        assert Counter(pool.map(lambda _: save(token, 200), range(9_999))) == {"saved": 9_999}
+        assert save(token, 1)[:2] == (422, "focus_beyond_margin")
+        assert Counter(pool.map(lambda _: save(token, 200), range(8))) == {"saved": 1, FULL: 7}
+
+    assert save(token, 1) == FULL
+    assert save(token, 0)[:2] == (422, "focus_points_in_line")
+
+    server.terminate()
+    assert server.wait(30) == 0
+finally:
+    server.kill()
