@@ -11,7 +11,15 @@ import ./account_mail
 import ./paging { PageQuery }
 import ./state { database, State }
 
+// The lowest role that a manager has. The library lets a manager remove only those whose role is
+// lower than their own, so each new manager is given a higher one than any before.
 pub const manager_role = 1
+
+pub fn next_manager_role(everyone: [Member]) -> Int {
+  var role = manager_role
+  for member in everyone { role = max(role, member.role + 1) }
+  role
+}
 
 pub fn add_routes(edit router: http.Router<Text>) {
   router.write("POST /users", invite)
@@ -61,7 +69,8 @@ fn list(_: Staff<Text>, query: PageQuery) -> UsersResponse {
   UsersResponse { users: page.items.map(user_of), next: page.next }
 }
 
-// This also withdraws an invitation, such as one that went to the wrong address.
+// This also removes an earlier manager, or withdraws an invitation, such as one that went to the
+// wrong address.
 fn remove(manager: Staff<Text>, request: Request, id: Str) -> Response {
   database.write(request, manager, (_, tx) => {
     members.remove_account(edit tx, id, members.as_staff(manager), database)

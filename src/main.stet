@@ -90,7 +90,8 @@ fn main() {
 
   options = saved_state.Options { members: members.Options { names: :confirmed_emails } }
   with saved_state.Store = database.open(options), settings.Given = settings.give(margin) {
-    members.add_admin_from_env("MANAGER_EMAIL", "MANAGER_PASSWORD", database, accounts.manager_role)
+    role = accounts.next_manager_role(database.members().list().items)
+    members.add_admin_from_env("MANAGER_EMAIL", "MANAGER_PASSWORD", database, role)
 
     // Up to four cores serve requests. They share what's provided above, and each has its own
     // copy of anything that's created inside this call.

@@ -338,13 +338,119 @@ test "the manager can withdraw an invitation, and can't remove themselves" with 
   })
 }
 
-test "a manager can't remove another manager" with scenarios {
+fn restart_with_manager(name: Str) {
+  start(["MANAGER_EMAIL={name}@example.com", "MANAGER_PASSWORD={name} password"])
+}
+
+test "a successor removes a manager, who stays out even if they're named again" with scenarios {
   with_server(() => {
-    kill()
-    start(["MANAGER_EMAIL=deputy@example.com", "MANAGER_PASSWORD=deputy password"])
-    (manager, deputy) = (log_in("manager"), log_in("deputy"))
-    expect manager.delete(user_path(manager, 1)).status() == 403
-    expect deputy.delete(user_path(deputy, 0)).status() == 403
+    (first, ann) = (log_in("manager"), add_user("ann"))
+    tiles_path = "/plans/{save_plan(ann).text_at("id")}/tiles"
+    tiles = ann.get(tiles_path).body
+    expect save_plan(first).status() == 201
+    code = reset_code("manager")
+
+    restart_with_manager("second")
+    second = log_in("second")
+    (first_path, second_path) = (user_path(second, 0), user_path(second, 2))
+    expect first.delete(second_path).status() == 403 and second.delete(second_path).status() == 403
+    expect ann.get(tiles_path).body == tiles
+    expect second.delete(first_path).status() == 204
+
+    for named in [none, some("manager"), some("MANAGER")] {
+      if named is some(name) { restart_with_manager(name) }
+      expect first.get("/users").status() == 401
+      expect set_password(code, "manager password").status() == 403
+      expect try_password("manager", "{named else "manager"} password").status() == 401
+
+      users = second.get("/users")
+      expect users.int_at("users.size") == 2 and not users.contains("manager@")
+      expect users.json_at("users.1.is_manager") == "true"
+      expect becomes_true(1m, () => stored_rows("plans").size == 1)
+      expect ann.get(tiles_path).body == tiles
+    }
+  })
+}
+
+test "a successor does all that a manager does, and sees nobody's plans" with scenarios {
+  with_server(() => {
+    ann = add_user("ann")
+    path = "/plans/{save_plan(ann).text_at("id")}"
+    restart_with_manager("second")
+    expect set_password(reset_code("second"), "second password").status() == 204
+
+    second = log_in("second")
+    expect second.get(path).status() == 404
+    expect invite(second, "bo").status() == 201 and invite(second, "manager").status() == 409
+    expect second.delete(user_path(second, 1)).status() == 204
+  })
+}
+
+test "naming a user in MANAGER_EMAIL doesn't make them a manager" with scenarios {
+  with_server(() => {
+    _ = (add_user("ann"), invitation_code("bo"))
+    restart_with_manager(each("ann", "bo"))
+    expect log_in("ann").get("/users").status() == 403
+    expect try_password("bo", "bo password").status() == 401
+    expect log_in("manager").get("/users").body.count(`"is_manager":true`) == 1
+  })
+}
+
+type Person = Int where 0 <= it <= 3
+type Handover = restart_naming(Person) | remove(by: Person, whom: Person)
+type Handovers = List<Handover> where it.size <= 12
+
+// The model is just the order in which they were first named, and who has been removed.
+test "a manager can be removed only by a later one, whatever came before" (steps: Handovers)
+    with scenarios {
+  with_server(() => {
+    var managers = Map<Person, (TestClient, Text)>()
+    var named = List<Person>()
+    var removed = Set<Person>()
+    for step in [Handover.restart_naming(0), :restart_naming(1)] + steps {
+      match step {
+        :restart_naming(person) => {
+          restart_with_manager("m{person}")
+          login = try_password("m{person}", "m{person} password")
+          expect login.status() == if removed.has(person) { 401 } else { 200 }
+          if named.has(person) { continue }
+          named.push(person)
+          managers[person] = (as_user("m{person}").with_login(login), login.text_at("id"))
+        }
+        :remove(by, whom) => {
+          ((client, _), (_, id)) =
+            (managers.get(by) else continue, managers.get(whom) else continue)
+          is_later = (named.find(by) else 0) > (named.find(whom) else 0)
+          status = client.delete("/users/{id}").status()
+          if removed.has(by) {
+            expect status == 401
+          } else if removed.has(whom) {
+            expect status == 404
+          } else {
+            expect status == if is_later { 204 } else { 403 }
+          }
+
+          if status == 204 { removed.add(whom) }
+        }
+      }
+    }
+  })
+}
+
+test "when three managers try to remove each other at once, the latest is left" with scenarios {
+  with_server(() => {
+    for name in ["second", "third"] { restart_with_manager(name) }
+    managers = ["manager", "second", "third"].map(name => log_in(name))
+    paths = List.filled_by(3, i => user_path(managers[2], i))
+    attempts = [(0, 2), (1, 0), (1, 2), (2, 1)]
+    statuses = simulate(only: [], () => {
+      tasks.map(attempts, ((by, whom)) => managers[by].delete(paths[whom]).status())
+    })
+
+    expect statuses[0] is 401 | 403 and statuses[2] is 401 | 403 and statuses[3] == 204
+    expect statuses[1] is 204 | 401
+    expect managers.map(manager => manager.get("/users").status())
+      == [if statuses[1] == 204 { 401 } else { 200 }, 401, 200]
   })
 }
 
