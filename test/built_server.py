@@ -14,12 +14,12 @@ SETTINGS = {
 }
 
 
-def call(path, body=None, token=None):
+def call(path, body=None, token=None, method=None):
     headers = {"Content-Type": "application/json"}
     if token:
         headers["Authorization"] = f"Bearer {token}"
     data = None if body is None else json.dumps(body).encode()
-    request = urllib.request.Request(os.environ["URL"] + path, data, headers)
+    request = urllib.request.Request(os.environ["URL"] + path, data, headers, method=method)
     with urllib.request.urlopen(request, timeout=60) as reply:
         return reply.read()
 

@@ -1,0 +1,3 @@
+
+113250198 4649 5 3 4339
+

@@ -1,0 +1,1 @@
+?>╒jО⌡:╗ПL3.K┤jг8[|ц²╩ДвьITgр▌э
