@@ -67,6 +67,21 @@ fn focus_margin() -> Margin {
   fail settings.invalid("FOCUS_MARGIN", "must be 0 to 1000000, with at most 3 decimal places")
 }
 
+fn add_manager() {
+  email = settings.text("MANAGER_EMAIL") else return
+  everyone = database.members()
+
+  // The library never adds or promotes someone who has an account. But it logs a warning if their
+  // role is below this one, which shouldn't happen to a manager at every restart.
+  role = if everyone.by_name(email) is none {
+    accounts.next_manager_role(everyone.list().items)
+  } else {
+    accounts.manager_role
+  }
+
+  members.add_admin_from_env("MANAGER_EMAIL", "MANAGER_PASSWORD", database, role)
+}
+
 // HOSTS lists the names that the server answers to, and DATA is the folder for its data.
 fn main() {
   system.private_file_modes()  // so that this machine's other users can't read what it saves
@@ -90,8 +105,7 @@ fn main() {
 
   options = saved_state.Options { members: members.Options { names: :confirmed_emails } }
   with saved_state.Store = database.open(options), settings.Given = settings.give(margin) {
-    role = accounts.next_manager_role(database.members().list().items)
-    members.add_admin_from_env("MANAGER_EMAIL", "MANAGER_PASSWORD", database, role)
+    add_manager()
 
     // Up to four cores serve requests. They share what's provided above, and each has its own
     // copy of anything that's created inside this call.

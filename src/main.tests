@@ -396,6 +396,17 @@ test "naming a user in MANAGER_EMAIL doesn't make them a manager" with scenarios
   })
 }
 
+test "a restart warns about MANAGER_EMAIL only if that's not a manager" with scenarios {
+  with_server(() => {
+    _ = add_user("ann")
+    for name in ["manager", "second", "second", "SECOND", "manager", "ann"] {
+      since = checkpoint()
+      restart_with_manager(name)
+      expect since.was_logged("no working admin") == (name == "ann")
+    }
+  })
+}
+
 type Person = Int where 0 <= it <= 3
 type Handover = restart_naming(Person) | remove(by: Person, whom: Person)
 type Handovers = List<Handover> where it.size <= 12
