@@ -16,6 +16,8 @@ import ./state { database, State }
 pub const manager_role = 1
 
 pub fn next_manager_role(everyone: [Member]) -> Int {
+  claim result >= manager_role and every member in everyone { member.role < result }
+
   var role = manager_role
   for member in everyone { role = max(role, member.role + 1) }
   role

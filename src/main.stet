@@ -30,6 +30,7 @@ import server/saved_state
 import ./access
 import ./account_mail
 import ./accounts
+import ./margin
 import ./planner
 import ./plans
 import ./privacy
@@ -46,6 +47,11 @@ claim never uses private_rows.read_as except [access.viewer_for, access.writer_f
 // Every plan that a route saves can be run. The tables hold plans only as `Private` rows.
 claim before private_rows.Private<SavedPlan>.new(_, saved) { planner.can_be_planned(saved.scan) }
 
+// Its focus heights are within the facility's margin of the measured ones.
+claim before private_rows.Private<SavedPlan>.new(_, saved) {
+  any margin.current() returned given { margin.is_kept(saved.scan, given) }
+}
+
 fn add_routes(edit router: http.Router<Text>, sender: smtp.Address) {
   accounts.add_routes(edit router)
   plans.add_routes(edit router)
@@ -58,10 +64,10 @@ fn sign_in(request: http.SignInRequest) -> auth.SignIn<Text> {
 }
 
 // `settings` would take an empty value as unset, and 100 may be more than the facility meant.
-fn focus_margin() -> Margin {
+fn read_margin() -> Margin {
   given = Env.get("FOCUS_MARGIN") else return 100
-  if Microns.read(given.trim()) is some(length) and Margin.of(length) is some(margin) {
-    return margin
+  if Microns.read(given.trim()) is some(length) and Margin.of(length) is some(allowed) {
+    return allowed
   }
 
   fail settings.invalid("FOCUS_MARGIN", "must be 0 to 1000000, with at most 3 decimal places")
@@ -98,13 +104,13 @@ fn main() {
   // Check the settings first, since opening the data may upgrade it, and that can't be undone.
   http_config.validate(host)
   _ = account_mail.relay()
-  margin = focus_margin()
+  focus_margin = read_margin()
   if settings.text("MANAGER_EMAIL") is some(email) and not account_mail.can_mail(email) {
     fail settings.invalid("MANAGER_EMAIL", "mail can't be sent to that address")
   }
 
   options = saved_state.Options { members: members.Options { names: :confirmed_emails } }
-  with saved_state.Store = database.open(options), settings.Given = settings.give(margin) {
+  with saved_state.Store = database.open(options), settings.Given = settings.give(focus_margin) {
     add_manager()
 
     // Up to four cores serve requests. They share what's provided above, and each has its own

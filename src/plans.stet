@@ -1,7 +1,6 @@
 // The routes for each user's saved plans.
 import error
 import json { Json }
-import settings
 import server/http { Created, Reply, Request, Response, SignedIn }
 import server/private_rows { Private }
 import server/verbs { Verbs }
@@ -12,7 +11,7 @@ import ./margin
 import ./paging { PageQuery }
 import ./places
 import ./planner
-import ./scan { Margin, Scan }
+import ./scan { Scan }
 import ./state { database, max_plans, PlanName, SavedPlan, too_many_plans }
 
 pub fn add_routes(edit router: http.Router<Text>) {
@@ -50,8 +49,8 @@ fn refusal_error(refusal: planner.Refusal) -> error.Error {
 
 // These are floats so that they're written without trailing zeros. Each has few enough digits to
 // come out exactly.
-fn margin_error(plan: PlanResponse, beyond: margin.BeyondMargin) -> error.Error {
-  (lowest, highest) = (F64(plan.lowest_z), F64(plan.highest_z))
+fn margin_error(beyond: margin.BeyondMargin) -> error.Error {
+  (lowest, highest) = (F64(beyond.lowest_z), F64(beyond.highest_z))
   (low, high) = (F64(beyond.lowest_allowed), F64(beyond.highest_allowed))
   error.new(
     422,
@@ -91,14 +90,26 @@ fn create(
   body: http.Body,
   sent: http.Later<NewPlan>,
 ) -> Response {
-  // What's saved is what the user sent.
-  claim before Private<SavedPlan>.new(_, saved) {
-    any http.Later<NewPlan>.read(_) returned given {
-      saved.name == given.name and saved.scan == given.scan
-    }
+  // With the claim on `save`, what's saved is what the user sent.
+  claim before save(_, _, passed) {
+    any http.Later<NewPlan>.read(_) returned given { passed == given }
   }
 
   new = sent.read() catch refusal { fail places.reword<NewPlan>(refusal, body.bytes) }
+  save(caller, request, new)
+}
+
+fn save(caller: SignedIn<Text>, request: Request, new: NewPlan) -> Response {
+  claim before Private<SavedPlan>.new(_, saved) {
+    saved.name == new.name and saved.scan == new.scan
+  }
+
+  // main.stet claims these of every route. Without them here, that takes a long search.
+  claim before Private<SavedPlan>.new(_, saved) { planner.can_be_planned(saved.scan) }
+  claim before Private<SavedPlan>.new(_, saved) {
+    any margin.current() returned given { margin.is_kept(saved.scan, given) }
+  }
+
   database.write(request, caller, (state, tx) => {
     viewer = access.writer_for(tx)
     id = tx.new_id()
@@ -108,11 +119,7 @@ fn create(
     // `State.rules` refuses this too, but only afterwards, and it has to come before the margin.
     if state.plans.count_under(tx.user_id) >= max_plans { fail error.conflict("{too_many_plans}") }
 
-    focus_margin = settings.Given<Margin>.get()
-    margin.check(saved.scan, described.lowest_z, described.highest_z, focus_margin) catch beyond {
-      fail margin_error(described, beyond)
-    }
-
+    margin.check(saved.scan, margin.current()) catch beyond { fail margin_error(beyond) }
     state.plans.insert(viewer.key(id), Private(tx.user_id, saved))
     Created(described).respond()
   })
