@@ -14,8 +14,10 @@ The facility manager adds users by email, and users set or reset a password with
 `SMTP=log` prints mail instead of sending it. In real use, set `SMTP` to the relay's `HOST:PORT`,
 which has to offer TLS, and `SMTP_LOGIN` to `user:password@HOST` if it needs a login. If its
 certificate comes from an in-house authority, set `SSL_CERT_FILE` to that authority's PEM file.
-`MANAGER_EMAIL` and `MANAGER_PASSWORD` create the manager's account, once. `HOST`, `PORT` and `DATA`
-default to 127.0.0.1, 8080 and `data`.
+`MANAGER_EMAIL` and `MANAGER_PASSWORD` create a manager's account, once for each address. `HOST`,
+`PORT` and `DATA` default to 127.0.0.1, 8080 and `data`. `FOCUS_MARGIN` is how far a tile's focus
+height may be outside the measured ones, in micrometres. It's 100 if it isn't set, and runs from 0 to
+1,000,000, with at most three decimal places.
 
 It serves plain HTTP, so put it behind a TLS proxy that adds `X-Forwarded-For`. List the names that
 it answers to in `HOSTS`, and set `STET_BEHIND_PROXY=https`. Without that setting all callers share
@@ -42,21 +44,43 @@ Every length is in micrometres. Those that you send have at most three decimal p
 within a metre. A region's `x` and `y` are its lowest corner, and a tile's are its centre. A plan
 takes 3 to 200 focus points, which can't all be in one line, and has at most 250,000 tiles.
 
-Spread the focus points over the region, and check the plan's `lowest_z` and `highest_z` before you
-run it. Points that are nearly in a line can give heights that are millimetres off.
+Measure focus points near the region's corners. Points that are bunched together or nearly in a line
+can give heights that are millimetres off. So a scan gets 422 `focus_beyond_margin` if any tile's
+height is more than the margin below the lowest measured `z` or above the highest. Heights are never
+adjusted to fit. Still check a plan before you run it, starting with its `lowest_z` and `highest_z`:
+- The margin can't catch a height that was measured or typed wrongly.
+- It's checked only when a plan is saved. A plan that's already saved gives the same replies
+  whatever the margin is now, even if it was saved before there was one.
+- The instrument's limits of travel aren't checked. A region that starts at a metre and is a metre
+  wide has tiles nearly two metres out.
 
 | Route | Who | What it does |
 |-|-|-|
 | `POST /login`, `POST /logout` | a user | Starts or ends a session. |
 | `POST /password/forgot` | anyone | Takes `email`, and mails that user a code. |
 | `POST /password` | anyone | Takes `code` and `password`, and sets the password. |
-| `POST /users`, `GET /users`, `DELETE /users/:id` | the manager | Adds, lists or removes users. |
+| `POST /users`, `GET /users`, `DELETE /users/:id` | a manager | Adds, lists or removes users. |
 | `POST /plans`, `GET /plans`, `DELETE /plans/:id` | a user | Saves, lists or deletes their plans. |
 | `GET /plans/:id` | its owner | Gives the scan, its size, and its lowest and highest focus height. |
 | `GET /plans/:id/tiles` | its owner | Runs the plan, or reruns it. |
 | `GET /healthz` | anyone | Says that the server is up. |
 
 A list takes `limit`, and `from`, which is the `next` of the page before.
+
+## Hand over to a new manager
+
+A manager can remove any manager who was added before them, but not themselves or a later one.
+
+1. The manager who's leaving downloads any plans of their own that are still wanted.
+2. Restart the server with the successor's `MANAGER_EMAIL` and `MANAGER_PASSWORD`. Use an address
+   that has never had an account here. Naming a user doesn't make them a manager, and naming a
+   manager who was removed doesn't bring them back. The server then starts with a warning in its log.
+3. The successor logs in, and finds the old manager's `id` in `GET /users`.
+4. They send `DELETE /users/:id`. That ends the old manager's sessions at once, and deletes their
+   plans. The users whom they added or invited stay, so look through the list.
+
+Managers from before this was possible count as added together. They can't remove each other, and a
+new one can remove any of them.
 
 ## How sure it is
 
@@ -81,6 +105,9 @@ out running out of memory or time, or out of stack in the library for big number
 **Proved,** of the server:
 - A route saves a plan only if it can be run, and `POST /plans` saves the name and scan that it was
   given. The JSON that's made for a run reads back as the planner's tiles.
+- A route saves a plan only if every tile's focus height is within the margin of the measured
+  heights, and the margin's check refuses no other scan. Reading the margin from `FOCUS_MARGIN` is
+  only tested.
 - No route edits a saved plan in place, or makes a plan for someone else. None changes another
   user's plans, though removing a user has theirs deleted afterwards.
 - A saved plan can be opened only for its owner. Other users' plans make no difference to what
@@ -99,7 +126,12 @@ change a plan.
 **Only tested:**
 - Reading a scan from a request, the JSON's field names, a refusal's status and code, and that each
   route passes on the right plan and sends the reply that was made for it. test/model.py compares
-  the replies for a thousand random scans with exact arithmetic.
+  the replies for 1,600 random scans, at four margins, with exact arithmetic.
+- What a refusal says, and that the margin's comes only when no other does.
+- That a saved plan gives the same replies after the margin has changed.
+- That a manager can be removed only by a later one. The role that's worked out for a new manager is
+  proved to be above all those that it's given, and the account library does the rest.
+  test/earlier_managers.py tries it on data that an earlier build saved.
 - That the list has just your own plans, in order, and that no route gives away that someone else
   has one.
 - That plans survive crashes and disk faults, and are deleted with their user.

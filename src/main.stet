@@ -5,10 +5,13 @@
 // - A scan has a gap, too little overlap, a jump or a wrong focus height. The claims on
 //   `planner.run` rule those out.
 // - A plan is saved that can't be run. A claim below rules that out, with those on `planner.run`.
+// - A plan is saved with a focus height beyond the margin. Another claim below rules that out.
 // - A later build gives a saved plan other tiles. The claims on `planner.run` allow just one
 //   answer, and test/earlier_build.py compares it with the first build's.
 // - Someone gets in whom the manager didn't add. package.stet lets no route sign anyone up, and the
 //   one that invites takes a `Staff` caller.
+// - The facility is left with no manager. Each has a higher role than those before, and the library
+//   lets a manager remove only those with a lower one.
 // - Someone reads another user's plan. access.stet's claims refuse that, whichever route tries, and
 //   privacy.stet proves that a lookup doesn't give one away.
 // - Someone changes another user's plan, or a saved plan is edited. `State.rules` refuses that, and
