@@ -90,10 +90,12 @@ fn create(
   body: http.Body,
   sent: http.Later<NewPlan>,
 ) -> Response {
-  // With the claim on `save`, what's saved is what the user sent.
+  // With the first claim on `save`, what's saved is what the user sent.
   claim before save(_, _, passed) {
     any http.Later<NewPlan>.read(_) returned given { passed == given }
   }
+
+  claim never uses Private.new except [save]
 
   new = sent.read() catch refusal { fail places.reword<NewPlan>(refusal, body.bytes) }
   save(caller, request, new)
