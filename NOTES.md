@@ -7,7 +7,7 @@ None.
 1. No part of my region is missed: every point of it lies inside at least one tile.
 2. Adjacent tiles overlap by at least the amount that I asked for.
 3. From one tile to the next, the stage moves exactly one grid step along exactly one axis.
-4. I get rows × columns tiles, and no place is imaged twice.
+4. I get rows × columns tiles, unless I ask for a stretch of them, and no place is imaged twice.
 5. Each tile's focus height is on the least-squares plane through my focus points.
 6. A plan that I saved gives the same tiles whenever I rerun it, whatever has happened to the
    margin, and nobody else can read or change it.
@@ -15,6 +15,10 @@ None.
 8. No plan is saved with a tile whose focus height is more than the margin outside the heights that
    I measured, and no other scan is refused for that reason.
 9. A manager can be removed only by one who was added later, so the facility always has one.
+10. My bookings together image every tile exactly once, in order. Each fits its minutes and the
+    longest booking allowed, and no fewer bookings would do.
+11. I'm never given bookings that send the instrument beyond its limits of travel.
+12. Only a manager can change instruments, and that never changes a saved plan's summary or tiles.
 
 ## Other rules
 - Tiles overlap by exactly the amount asked for, and what's left over hangs out equally on both
@@ -52,3 +56,17 @@ None.
   like any user, and gets 403 for removing themselves or a later manager.
 - Managers who were added by a build that couldn't remove managers count as added together. They
   can't remove each other, and any later one can remove them.
+- An instrument's name is like a plan's, and its limits are written and refused like a scan's
+  coordinates. A `min` above its `max` is refused as the axis's field, such as `x`.
+- Any manager can replace or remove any instrument, and it outlasts the manager who added it.
+  Instruments are listed oldest first, and replacing one keeps its id and its place.
+- The body that replaces an instrument has no `id`. A bad body gets 400 even if the id is unknown.
+- Bookings are refused for the first of these that applies: 400 for a missing, empty or bad
+  parameter, 404 for the plan or the instrument, 422 `beyond_travel`, and 422 `too_long`.
+- A tile exactly at a limit of travel is accepted, and its field's edge may be beyond it. The refusal
+  names the first of x, y and z that's outside, with the range needed and the range allowed.
+- Each booking takes as many tiles as fit, and exactly full fits. So there are as few bookings as
+  possible, though another split might take fewer minutes in all.
+- A stretch of tiles gets 400 if `first` or `count` is alone, empty or not a whole number, or if the
+  stretch is empty or isn't wholly within the plan. An unknown plan, or someone else's, gets 404
+  ahead of all those.
