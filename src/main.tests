@@ -9,7 +9,7 @@ import server/scenarios {
   stored_rows, wait,
 }
 import server/two_worlds
-import ./samples { scan_json }
+import ./samples { instrument_json, scan_json }
 import ./scan { Scan }
 
 fn with_server(scenario: fn()) {
@@ -834,25 +834,76 @@ test "whatever fails, an acknowledged plan is kept and a retry doesn't save it t
   })
 }
 
+// Returns the new instrument's id.
+fn add_instrument(manager: TestClient, body: Str = instrument_json) -> Text {
+  added = manager.post("/instruments", body)
+  expect added.status() == 201
+  added.text_at("id")
+}
+
+test "a manager adds an instrument, and every user can read it" with scenarios {
+  with_server(() => {
+    (manager, ann) = (log_in("manager"), add_user("ann"))
+    expect ann.post("/instruments", instrument_json).status() == 403
+    expect ann.get("/instruments").body == `{"instruments":[],"next":null}`
+
+    added = manager.post("/instruments", instrument_json)
+    id = added.text_at("id")
+    expect added.status() == 201
+    expect added.body
+      == "\{\"id\":\"{id}\",\"name\":\"A\","
+        + `"x":{"min":0.0000,"max":1000.0000,"speed":900},`
+        + `"y":{"min":0.0000,"max":1000.0000,"speed":300},`
+        + `"z":{"min":0.0000,"max":100.0000,"speed":100},`
+        + `"settle_ms":50,"setup_minutes":1,"slot_minutes":1,"max_slots":2}`
+
+    kill()
+    start([])
+    expect ann.get("/instruments/{id}").body == added.body
+    expect ann.get("/instruments").json_at("instruments") == "[{added.body}]"
+    expect ann.get("/instruments/unknown").status() == 404
+    expect anonymous().get("/instruments").status() == 401
+    expect anonymous().get("/instruments/{id}").status() == 401
+  })
+}
+
+test "instruments are listed in pages, oldest first" with scenarios {
+  with_server(() => {
+    manager = log_in("manager")
+    ids = List.filled_by(3, _ => add_instrument(manager))
+
+    first = manager.get("/instruments?limit=2")
+    expect [first.text_at("instruments.0.id"), first.text_at("instruments.1.id")] == ids[..2]
+    second = manager.get("/instruments?limit=2&from={first.text_at("next")}")
+    expect second.int_at("instruments.size") == 1 and second.text_at("instruments.0.id") == ids[2]
+    expect second.json_at("next") == "null"
+  })
+}
+
 // Each user is a customer of their own. The next three tests find each route by themselves.
 fn set_up_customer(name: Str) -> Customer {
   (owner, spare) = (add_user(name), log_in(name))
   expect save_plan(owner, "{name}'s slide").status() == 201
+
+  manager = log_in("manager")
+  _ = add_instrument(manager)
 
   // The password is too short, so this leaves a code that the search can still use.
   expect set_password(reset_code(name), "short").status() == 400
 
   Customer {
     people: [owner],
-    staff: [log_in("manager")],
-    staff_only: ["/users", "/users/*"],
+    staff: [manager],
+    staff_only: ["/users", "/users/*", "POST PUT DELETE /instruments/*"],
     leavers: [(spare, spare.new_request("POST", "/logout", ""))],
   }
 }
 
 test "each route keeps users apart" with scenarios {
   set_time_limit(5m)
-  access_test.run(with_server, set_up_customer)
+
+  // Every user may read every instrument.
+  access_test.run(with_server, set_up_customer, [:shared("GET /instruments/*")])
 }
 
 // This sends thousands of generated requests, and fails if one breaks a rule in state.stet, causes

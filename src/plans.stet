@@ -8,11 +8,12 @@ import ./access
 import ./focus { Height }
 import ./grid { max_tiles }
 import ./margin
+import ./names { Name }
 import ./paging { PageQuery }
 import ./places
 import ./planner
 import ./scan { Scan }
-import ./state { database, max_plans, PlanName, SavedPlan, too_many_plans }
+import ./state { database, max_plans, SavedPlan, too_many_plans }
 
 pub fn add_routes(edit router: http.Router<Text>) {
   router.write("POST /plans", create)
@@ -22,7 +23,7 @@ pub fn add_routes(edit router: http.Router<Text>) {
   router.write("DELETE /plans/:id", delete)
 }
 
-data NewPlan is Json { name: PlanName, scan: Scan }
+data NewPlan is Json { name: Name, scan: Scan }
 
 data PlanResponse is Json {
   id: Text,

@@ -1,5 +1,6 @@
-// A scan that several modules' tests use.
+// A scan and an instrument that several modules' tests use.
 import json
+import ./instrument { Instrument }
 import ./scan { Scan }
 
 // Three columns and two rows, on the plane z = 50 + 0.01 x - 0.02 y.
@@ -11,4 +12,17 @@ pub const scan_json = """
 
 pub fn sample_scan() -> Scan {
   json.try_decode<Scan>(scan_json) else panic("the sample is a scan")
+}
+
+// The sample scan's moves take it 100 ms along a row, and 234 ms between the rows.
+pub const instrument_json = """
+  \{"name":"A",
+  "x":\{"min":0,"max":1000,"speed":900},
+  "y":\{"min":0,"max":1000,"speed":300},
+  "z":\{"min":0,"max":100,"speed":100},
+  "settle_ms":50,"setup_minutes":1,"slot_minutes":1,"max_slots":2}
+  """
+
+pub fn sample_instrument() -> Instrument {
+  json.try_decode<Instrument>(instrument_json) else panic("the sample is an instrument")
 }

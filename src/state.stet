@@ -3,25 +3,33 @@
 import server/private_rows { Private }
 import server/saved_state { Tx }
 import server/store
+import ./accounts { manager_role }
+import ./instrument { Instrument }
+import ./names { Name }
 import ./scan { Scan }
-
-pub type PlanName = Text where 1 <= it.char_count() <= 200, "must have 1 to 200 characters"
 
 pub const max_plans = 10_000
 pub const too_many_plans: Literal = "You have too many plans."
 
 // The tiles aren't stored, since the scan determines them.
-pub data SavedPlan { name: PlanName, created_at: Moment, scan: Scan }
+pub data SavedPlan { name: Name, created_at: Moment, scan: Scan }
 
-// A plan's key is its owner and its id. Only access.stet can look inside a `Private` row.
-pub type State { pub plans: store.Table<(Text, Text), Private<SavedPlan>> = store.Table() }
+pub type State {
+  // A plan's key is its owner and its id. Only access.stet can look inside a `Private` row.
+  pub plans: store.Table<(Text, Text), Private<SavedPlan>> = store.Table(),
+
+  // An instrument's key is its id, and later ids sort after earlier ones.
+  pub instruments: store.Table<Text, Instrument> = store.Table(),
+}
+
 pub State is store.Tables
 
 pub const database = saved_state.Database<State>.new()
 
-// Deletes a removed user's plans. The library calls it as that user.
+// Deletes a removed user's plans. The library calls it as that user. The instruments are the
+// facility's, so they stay.
 pub fn State.remove_member(edit self, edit tx: Tx, _member_id: Str) {
-  State { plans: _ } = self  // A new table won't compile until it's listed here.
+  State { plans: _, instruments: _ } = self  // A new table won't compile until it's listed here.
   _ = @plans.remove_range(:under(tx.user_id))
 }
 
@@ -31,7 +39,7 @@ pub State is saved_state.Stored {
 
   // This runs after every change. If a rule is broken, nothing is saved.
   fn rules(before: State, after: State, edit tx: Tx) {
-    State { plans } = after  // A new table won't compile until it's listed here.
+    State { plans, instruments } = after  // A new table won't compile until it's listed here.
 
     only_own_plans = plans.all_changes(before.plans, ((owner, _), _, _) => owner == tx.user_id)
     kept_only_own_plans = tx.keeps_rule("a user can change only their own plans", only_own_plans)
@@ -45,6 +53,9 @@ pub State is saved_state.Stored {
     never_edited = plans.all_changes(before.plans, (_, was, now) => was is none or now is none)
     kept_never_edited = tx.keeps_rule("a saved plan is never edited", never_edited)
     proved require kept_never_edited
+
+    by_manager = instruments.all_changes(before.instruments, (_, _, _) => tx.role >= manager_role)
+    tx.guard_rule("only a manager can change instruments", by_manager)
 
     // A request may break this rule. It has a message, so that gets 409 and not 500.
     plan_count = plans.count_under(tx.user_id)

@@ -3,17 +3,18 @@
 import ./samples
 
 // Returns whether the rules let `user_id` make this edit, starting from a State in which Ann has
-// one plan.
-fn is_allowed(user_id: Str, make_edit: fn(edit State)) -> Bool {
+// one plan, and the facility has one instrument.
+fn is_allowed(user_id: Str, make_edit: fn(edit State), role: Int = 0) -> Bool {
   var before = State {}
   add_plan(edit before, "ann", 0)
-  var after = copy before, tx = saved_state.fake_tx(user_id, Moment.epoch())
+  before.instruments.put("a", samples.sample_instrument())
+  var after = copy before, tx = saved_state.fake_tx(user_id, Moment.epoch(), role)
   make_edit(edit after)
   saved_state.run_rules(before, after, edit tx)
   tx.broken_rule is none  // It's an Error, whose text() is the rule's message, or else its name.
 }
 
-fn sample_plan(name: PlanName) -> SavedPlan {
+fn sample_plan(name: Name) -> SavedPlan {
   SavedPlan { name, created_at: Moment.epoch(), scan: samples.sample_scan() }
 }
 
@@ -37,6 +38,13 @@ test "a saved plan is never edited" {
     "ann",
     state => state.plans.put(("ann", "0"), Private("ann", sample_plan("other"))),
   )
+}
+
+test "only a manager can change instruments" {
+  (role, other) = (each(0, 1, 2), Instrument { ..samples.sample_instrument(), name: "other" })
+  expect is_allowed("bo", state => state.instruments.put("a", other), role) == (role > 0)
+  expect is_allowed("bo", state => state.instruments.put("b", other), role) == (role > 0)
+  expect is_allowed("bo", state => state.instruments.remove("a"), role) == (role > 0)
 }
 
 test "a user has at most 10,000 plans" {
