@@ -13,6 +13,10 @@ pub fn add_routes(edit router: http.Router<Text>) {
   router.write("POST /instruments", create)
   router.read("GET /instruments", list)
   router.read("GET /instruments/:id", show)
+
+  // allow(mass-assignment): as above.
+  router.write("PUT /instruments/:id", replace_whole)
+  router.write("DELETE /instruments/:id", delete)
 }
 
 data InstrumentResponse is Json { id: Text, fields: Flat<Instrument> }
@@ -42,4 +46,20 @@ fn list(_: SignedIn<Text>, request: Request, query: PageQuery) -> InstrumentsRes
 
 fn show(_: SignedIn<Text>, id: Str) -> InstrumentResponse {
   describe(id, error.found(database.state().instruments.get(id)))
+}
+
+fn replace_whole(manager: Staff<Text>, request: Request, id: Str, new: Instrument) -> Response {
+  database.write(request, manager, (state, _) => {
+    if not state.instruments.has(id) { fail error.not_found() }
+    state.instruments.put(id, new)
+    http.json_of(200, describe(id, new))
+  })
+}
+
+fn delete(manager: Staff<Text>, request: Request, id: Str) -> Response {
+  database.write(request, manager, (state, _) => {
+    if not state.instruments.has(id) { fail error.not_found() }
+    state.instruments.remove(id)
+    http.empty(204)
+  })
 }

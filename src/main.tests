@@ -880,6 +880,61 @@ test "instruments are listed in pages, oldest first" with scenarios {
   })
 }
 
+test "only a manager replaces or removes an instrument, which keeps its id and its place"
+    with scenarios {
+  with_server(() => {
+    (manager, ann) = (log_in("manager"), add_user("ann"))
+    (id, later) = (add_instrument(manager), add_instrument(manager))
+    (path, listed) = ("/instruments/{id}", ann.get("/instruments").body)
+    renamed = instrument_json.replace(`"A"`, `"B"`)
+    expect ann.put(path, renamed).status() == 403 and ann.delete(path).status() == 403
+    expect manager.put("/instruments/unknown", renamed).status() == 404
+    expect ann.get("/instruments").body == listed
+
+    replaced = manager.put(path, renamed)
+    expect replaced.status() == 200
+    expect replaced.text_at("id") == id and replaced.text_at("name") == "B"
+    expect ann.get("/instruments").json_at("instruments")
+      == "[{replaced.body},{ann.get("/instruments/{later}").body}]"
+
+    expect manager.delete(path).status() == 204 and manager.delete(path).status() == 404
+    expect ann.get(path).status() == 404 and manager.put(path, renamed).status() == 404
+    expect ann.get("/instruments").text_at("instruments.0.id") == later
+  })
+}
+
+test "an instrument that's replaced while it's being removed doesn't come back" with scenarios {
+  with_server(() => {
+    manager = log_in("manager")
+    path = "/instruments/{add_instrument(manager)}"
+    statuses = simulate(only: [], () => {
+      tasks.map_index(3, i => if i == 1 {
+        manager.put(path, instrument_json).status()
+      } else {
+        manager.delete(path).status()
+      })
+    })
+
+    expect statuses[1] is 200 | 404 and (statuses[0], statuses[2]) is (204, 404) | (404, 204)
+    expect stored_rows("instruments").is_empty()
+  })
+}
+
+test "an instrument outlasts the manager who added it" with scenarios {
+  with_server(() => {
+    first = log_in("manager")
+    path = "/instruments/{add_instrument(first)}"
+    expect save_plan(first).status() == 201
+    restart_with_manager("second")
+    second = log_in("second")
+    expect second.delete(user_path(second, 0)).status() == 204
+    expect becomes_true(1m, () => stored_rows("plans").is_empty())
+
+    expect first.delete(path).status() == 401
+    expect second.put(path, instrument_json).status() == 200
+  })
+}
+
 // Each user is a customer of their own. The next three tests find each route by themselves.
 fn set_up_customer(name: Str) -> Customer {
   (owner, spare) = (add_user(name), log_in(name))
