@@ -58,6 +58,7 @@ None.
   can't remove each other, and any later one can remove them.
 - An instrument's name is like a plan's, and its limits are written and refused like a scan's
   coordinates. A `min` above its `max` is refused as the axis's field, such as `x`.
+- An instrument's whole numbers can't be written in quotes or with an exponent.
 - Any manager can replace or remove any instrument, and it outlasts the manager who added it.
   Instruments are listed oldest first, and replacing one keeps its id and its place.
 - The body that replaces an instrument has no `id`. A bad body gets 400 even if the id is unknown.

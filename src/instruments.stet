@@ -6,15 +6,13 @@ import server/http { Created, Reply, Request, Response, SignedIn, Staff }
 import server/verbs { Verbs }
 import ./instrument { Instrument }
 import ./paging { PageQuery }
+import ./places
 import ./state { database }
 
 pub fn add_routes(edit router: http.Router<Text>) {
-  // allow(mass-assignment): the manager sets every field, and the id is only in the key.
   router.write("POST /instruments", create)
   router.read("GET /instruments", list)
   router.read("GET /instruments/:id", show)
-
-  // allow(mass-assignment): as above.
   router.write("PUT /instruments/:id", replace_whole)
   router.write("DELETE /instruments/:id", delete)
 }
@@ -25,7 +23,18 @@ fn describe(id: Str, instrument: Instrument) -> InstrumentResponse {
   InstrumentResponse { id, fields: Flat(instrument) }
 }
 
-fn create(manager: Staff<Text>, request: Request, new: Instrument) -> Response {
+fn read_instrument(body: http.Body, sent: http.Later<Instrument>) -> Instrument {
+  // allow(mass-assignment): the manager sets every field, and the id is only in the key.
+  sent.read() catch refusal { fail places.reword<Instrument>(refusal, body.bytes) }
+}
+
+fn create(
+  manager: Staff<Text>,
+  request: Request,
+  body: http.Body,
+  sent: http.Later<Instrument>,
+) -> Response {
+  new = read_instrument(body, sent)
   database.write(request, manager, (state, tx) => {
     id = tx.new_id()
     state.instruments.insert(id, new)
@@ -48,7 +57,14 @@ fn show(_: SignedIn<Text>, id: Str) -> InstrumentResponse {
   describe(id, error.found(database.state().instruments.get(id)))
 }
 
-fn replace_whole(manager: Staff<Text>, request: Request, id: Str, new: Instrument) -> Response {
+fn replace_whole(
+  manager: Staff<Text>,
+  request: Request,
+  id: Str,
+  body: http.Body,
+  sent: http.Later<Instrument>,
+) -> Response {
+  new = read_instrument(body, sent)
   database.write(request, manager, (state, _) => {
     if not state.instruments.has(id) { fail error.not_found() }
     state.instruments.put(id, new)

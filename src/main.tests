@@ -903,6 +903,69 @@ test "only a manager replaces or removes an instrument, which keeps its id and i
   })
 }
 
+// Adding this instrument, and replacing the one at `path` with it, both get this 400.
+fn expect_bad_instrument(manager: TestClient, path: Str, body: Str, field: Str, reason: Str) {
+  for reply in [manager.post("/instruments", body), manager.put(path, body)] {
+    expect reply.status() == 400 and reply.text_at("field") == field
+    expect reply.text_at("message") == "{field}: {reason}"
+  }
+}
+
+test "a bad instrument is told which field is wrong, and changes nothing" with scenarios {
+  with_server(() => {
+    manager = log_in("manager")
+    path = "/instruments/{add_instrument(manager)}"
+    listed = manager.get("/instruments").body
+    too_fine = "must have at most 3 decimal places"
+    for (good, bad, field, reason) in [
+      (`"name":"A",`, "", "name", "is needed"),
+      (`"min":0,`, "", "x.min", "is needed"),
+      (`"settle_ms":50,`, "", "settle_ms", "is needed"),
+      (`"setup_minutes":1,`, "", "setup_minutes", "is needed"),
+      (`"name":"A"`, `"name":""`, "name", "must have 1 to 200 characters"),
+      (`"name":"A"`, `"id":"a","name":"A"`, "id", "isn't a known field"),
+      (`"speed":900`, `"speed":1.5`, "x.speed", "must be a whole number"),
+      (`"speed":900`, `"speed":1e-5`, "x.speed", "can't have an exponent"),
+      (`"x":{"min":0`, `"x":{"min":1000.001`, "x", "must have a min that doesn't exceed its max"),
+      (`"y":{"min":0`, `"y":{"min":-1000000.001`, "y.min", "must be -1000000 to 1000000"),
+      (`"max":100,`, `"max":100.1234,`, "z.max", too_fine),
+      (`"max":100,`, `"max":100.12345,`, "z.max", too_fine),
+      (`"max":100,`, `"max":1.0012345e2,`, "z.max", too_fine),
+    ] {
+      expect_bad_instrument(manager, path, instrument_json.replace(good, bad), field, reason)
+    }
+
+    expect manager.put("/instruments/unknown", "\{}").status() == 400
+    expect manager.get("/instruments").body == listed
+  })
+}
+
+test "each whole number of an instrument may be at its limits, and not beyond" with scenarios {
+  with_server(() => {
+    manager = log_in("manager")
+    path = "/instruments/{add_instrument(manager)}"
+    for (field, lead, given, low, high) in [
+      ("y.speed", `"speed":`, 300, 1, 1_000_000),
+      ("settle_ms", `"settle_ms":`, 50, 0, 60_000),
+      ("setup_minutes", `"setup_minutes":`, 1, 0, 1_440),
+      ("slot_minutes", `"slot_minutes":`, 1, 1, 1_440),
+      ("max_slots", `"max_slots":`, 2, 1, 1_000),
+    ] {
+      for value in [low - 1, low, high, high + 1] {
+        body = instrument_json.replace("{lead}{given}", "{lead}{value}")
+        if low <= value <= high {
+          expect manager.put(path, body).int_at(field) == value
+        } else {
+          expect_bad_instrument(manager, path, body, field, "must be {low} to {high}")
+        }
+      }
+    }
+
+    // An axis needn't have any room to move.
+    expect manager.put(path, instrument_json.replace(`"max":100,`, `"max":0,`)).status() == 200
+  })
+}
+
 test "an instrument that's replaced while it's being removed doesn't come back" with scenarios {
   with_server(() => {
     manager = log_in("manager")
