@@ -764,6 +764,51 @@ test "a rerun gives the same tiles, even after a restart" with scenarios {
   })
 }
 
+test "a stretch has just the tiles that were asked for, and the whole plan's size" with scenarios {
+  with_server(() => {
+    ann = add_user("ann")
+    path = "/plans/{save_plan(ann).text_at("id")}/tiles"
+    expect ann.get("{path}?first=2&count=2").body
+      == `{"name":"slide","rows":2,"columns":3,"tiles":[`
+        + `{"row":0,"column":2,"x":230.0000,"y":40.0000,"z":51.5000},`
+        + `{"row":1,"column":2,"x":230.0000,"y":110.0000,"z":50.1000}]}`
+
+    whole = ann.get(path)
+    expect ann.get("{path}?first=0&count=6").body == whole.body
+    expect ann.get("{path}?first=5&count=1").json_at("tiles") == "[{whole.json_at("tiles.5")}]"
+  })
+}
+
+test "a bad stretch gets 400, but only for the plan's owner" with scenarios {
+  with_server(() => {
+    (manager, ann, bo) = (log_in("manager"), add_user("ann"), add_user("bo"))
+    path = "/plans/{save_plan(ann).text_at("id")}/tiles"
+    for query in [
+      "first=5&count=2",
+      "first=6&count=1",
+      "first=0&count=0",
+      "first=-1&count=1",
+      "first=1.5&count=1",
+      "first=1&count=1.5",
+      "first=2",
+      "count=2",
+      "first=&count=",
+      "first=",
+      "first={Int.max_value()}&count={Int.max_value()}",
+      "first=0&count=99999999999999999999",
+    ] {
+      expect ann.get("{path}?{query}").status() == 400
+      for other in [bo, manager] {
+        refused = other.get("{path}?{query}")
+        expect refused.status() == 404
+        expect refused.body == other.get("/plans/unknown/tiles?{query}").body
+      }
+    }
+
+    expect bo.get("{path}?first=0&count=1").status() == 404
+  })
+}
+
 test "a user reads back their scan, and nobody else can read or delete it" with scenarios {
   with_server(() => {
     (ann, bo) = (add_user("ann"), add_user("bo"))
@@ -1017,17 +1062,27 @@ fn set_up_customer(name: Str) -> Customer {
   }
 }
 
+// `two_worlds` can't be given these requests. It would try every combination of the scene's words
+// in their three inputs, which is over a million.
+fn set_up_with_queries(name: Str) -> Customer {
+  customer = set_up_customer(name)
+  owner = customer.people[0]
+  plan = "/plans/{owner.get("/plans").text_at("plans.0.id")}"
+  expect owner.get("{plan}/tiles?first=1&count=2").status() == 200
+  customer
+}
+
 test "each route keeps users apart" with scenarios {
   set_time_limit(5m)
 
   // Every user may read every instrument.
-  access_test.run(with_server, set_up_customer, [:shared("GET /instruments/*")])
+  access_test.run(with_server, set_up_with_queries, [:shared("GET /instruments/*")])
 }
 
 // This sends thousands of generated requests, and fails if one breaks a rule in state.stet, causes
 // a panic or gets a 500.
 test "no sequence of requests breaks a rule" (seed: request_search.Seed) with scenarios {
-  request_search.run(with_server, seed, set_up_customer)
+  request_search.run(with_server, seed, set_up_with_queries)
 }
 
 // This runs in two worlds, and Ann saves her plan in only one. Then Bo and a guest try every

@@ -14,6 +14,7 @@ import ./places
 import ./planner
 import ./scan { Scan }
 import ./state { database, max_plans, SavedPlan, too_many_plans }
+import ./stretch { Stretch }
 
 pub fn add_routes(edit router: http.Router<Text>) {
   router.write("POST /plans", create)
@@ -152,24 +153,32 @@ fn show(caller: SignedIn<Text>, id: Str) -> PlanResponse {
 
 data RunResponse is Json { name: Text, rows: Int, columns: Int, tiles: List<planner.Tile> }
 
-fn run_as_json(saved: SavedPlan) -> Text {
-  // This returns only for a scan that can be planned, and what it writes reads back as that run.
-  claim planner.run(saved.scan) returns planned and json.spells(result, RunResponse {
-    name: saved.name,
-    rows: planned.rows,
-    columns: planned.columns,
-    tiles: planned.tiles,
-  })
+fn run_as_json(saved: SavedPlan, stretch: Stretch) -> Text {
+  // This returns only for a scan that can be planned, and what it writes reads back as that run,
+  // with just the tiles that were asked for.
+  claim planner.run(saved.scan) returns planned
+    and succeeds == (stretch.pick(planned.tiles) succeeds)
+  claim if succeeds {
+    planner.run(saved.scan) returns planned
+      and stretch.pick(planned.tiles) returns tiles
+      and json.spells(result, RunResponse {
+        name: saved.name,
+        rows: planned.rows,
+        columns: planned.columns,
+        tiles,
+      })
+  }
 
   planned = planner.run(saved.scan) catch _ { panic("only a scan that can be planned is saved") }
   planner.Run { rows, columns, tiles } = take planned
-  json.encode(RunResponse { name: saved.name, rows, columns, tiles })
+  json.encode(RunResponse { name: saved.name, rows, columns, tiles: stretch.pick(tiles) })
 }
 
 // A large plan is many megabytes of JSON, so other requests are served while it's worked out.
-fn run(caller: SignedIn<Text>, request: Request, id: Str) -> Response {
+fn run(caller: SignedIn<Text>, request: Request, id: Str, query: http.Later<Stretch>) -> Response {
   saved = access.plan(database.state(), access.viewer_for(caller), id)
-  http.json(200, request.compute(() => run_as_json(saved)))
+  stretch = query.read()  // Someone else's plan gets 404, whatever is asked of it.
+  http.json(200, request.compute(() => run_as_json(saved, stretch)))
 }
 
 fn delete(caller: SignedIn<Text>, request: Request, id: Str) -> Response {
