@@ -33,6 +33,7 @@ import server/saved_state
 import ./access
 import ./account_mail
 import ./accounts
+import ./bookings
 import ./instruments
 import ./margin
 import ./planner
@@ -60,6 +61,7 @@ fn add_routes(edit router: http.Router<Text>, sender: smtp.Address) {
   accounts.add_routes(edit router)
   plans.add_routes(edit router)
   instruments.add_routes(edit router)
+  bookings.add_routes(edit router)
   router.background(() => account_mail.send_codes(sender))
   router.health("/healthz", () => true)
 }

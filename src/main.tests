@@ -1043,40 +1043,192 @@ test "an instrument outlasts the manager who added it" with scenarios {
   })
 }
 
-// Each user is a customer of their own. The next three tests find each route by themselves.
-fn set_up_customer(name: Str) -> Customer {
-  (owner, spare) = (add_user(name), log_in(name))
-  expect save_plan(owner, "{name}'s slide").status() == 201
+// `plan` is a path, and `instrument` is an id.
+fn get_bookings(client: TestClient, plan: Str, instrument: Str, exposure_ms: Int) -> Reply {
+  client.get("{plan}/bookings?instrument={instrument}&exposure_ms={exposure_ms}")
+}
 
-  manager = log_in("manager")
-  _ = add_instrument(manager)
+fn is_refused(reply: Reply, code: Str) -> Bool {
+  reply.status() == 422 and reply.text_at("error") == code
+}
+
+test "bookings use the instrument as it is now, and save nothing" with scenarios {
+  with_server(() => {
+    (manager, ann) = (log_in("manager"), add_user("ann"))
+    (plan, a) = ("/plans/{save_plan(ann).text_at("id")}", add_instrument(manager))
+    stored = (stored_rows("plans"), stored_rows("instruments"))
+    expect get_bookings(ann, plan, a, 1000).body
+      == `{"bookings":[{"first":0,"count":6,"duration_ms":66934,"minutes":2}],"total_minutes":2}`
+    expect get_bookings(ann, plan, a, 29_900).int_at("total_minutes") == 8
+    expect is_refused(get_bookings(ann, plan, a, 59_951), "too_long")
+    expect (stored_rows("plans"), stored_rows("instruments")) == stored
+
+    slow_focus = instrument_json.replace(`"speed":100`, `"speed":1`)
+    expect manager.put("/instruments/{a}", slow_focus).status() == 200
+    expect get_bookings(ann, plan, a, 1000).json_at("bookings")
+      == `[{"first":0,"count":6,"duration_ms":71300,"minutes":2}]`
+  })
+}
+
+test "bookings get 400 for a bad parameter, and then 404 for all but the owner" with scenarios {
+  with_server(() => {
+    (manager, ann, bo) = (log_in("manager"), add_user("ann"), add_user("bo"))
+    (plan, a) = ("/plans/{save_plan(ann).text_at("id")}", add_instrument(manager))
+    for (query, field) in [
+      ("exposure_ms=1000", "instrument"),
+      ("instrument=&exposure_ms=1000", "instrument"),
+      ("instrument={a}", "exposure_ms"),
+      ("instrument={a}&exposure_ms=0", "exposure_ms"),
+      ("instrument={a}&exposure_ms=1.5", "exposure_ms"),
+      ("instrument=unknown&exposure_ms=3600001", "exposure_ms"),
+    ] {
+      for client in [ann, bo] {
+        refused = client.get("{plan}/bookings?{query}")
+        expect refused.status() == 400 and refused.text_at("field") == field
+      }
+    }
+
+    unknown = get_bookings(ann, "/plans/unknown", a, 1000)
+    expect unknown.status() == 404 and get_bookings(ann, plan, "unknown", 1000).status() == 404
+    expect get_bookings(ann, plan, "x".repeat(10_000), 1000).status() == 404
+    for exposure_ms in [1, 3_600_000] {
+      expect get_bookings(ann, plan, a, exposure_ms).status()
+        == if exposure_ms == 1 { 200 } else { 422 }
+      for other in [bo, manager] {
+        refused = get_bookings(other, plan, a, exposure_ms)
+        expect refused.status() == 404 and refused.body == unknown.body
+      }
+    }
+  })
+}
+
+const snug_instrument = """
+  \{"name":"A",
+  "x":\{"min":50,"max":230,"speed":900},
+  "y":\{"min":40,"max":110,"speed":300},
+  "z":\{"min":48.3,"max":51.5,"speed":100},
+  "settle_ms":50,"setup_minutes":1,"slot_minutes":1,"max_slots":2}
+  """
+
+test "a plan that's beyond an instrument's travel gets no bookings, and doesn't change"
+    with scenarios {
+  with_server(() => {
+    (manager, ann) = (log_in("manager"), add_user("ann"))
+    plan = "/plans/{save_plan(ann).text_at("id")}"
+    replies = (ann.get(plan).body, ann.get("{plan}/tiles").body)
+    a = add_instrument(manager, snug_instrument)
+    expect get_bookings(ann, plan, a, 1000).int_at("bookings.0.duration_ms") == 66_934
+
+    for (limit, moved, axis) in [
+      ("50", "50.001", "x"),
+      ("230", "229.999", "x"),
+      ("40", "40.001", "y"),
+      ("110", "109.999", "y"),
+      ("48.3", "48.301", "z"),
+      ("51.5", "51.499", "z"),
+    ] {
+      narrower = snug_instrument
+        .replace(":{limit},\"m", ":{moved},\"m")
+        .replace(":{limit},\"sp", ":{moved},\"sp")
+      expect manager.put("/instruments/{a}", narrower).status() == 200
+      refused = get_bookings(ann, plan, a, 1000)
+      expect is_refused(refused, "beyond_travel") and refused.contains("Along {axis},")
+      expect (ann.get(plan).body, ann.get("{plan}/tiles").body) == replies
+    }
+
+    both = snug_instrument.replace("110", "109.999").replace("48.3", "48.301")
+    expect manager.put("/instruments/{a}", both).status() == 200
+    refused = get_bookings(ann, plan, a, 59_951)
+    expect is_refused(refused, "beyond_travel")
+    expect refused.text_at("message")
+      == "Along y, the tiles need 40 to 110 µm, and the allowed range is 40 to 109.999 µm."
+
+    expect manager.delete("/instruments/{a}").status() == 204
+    expect get_bookings(ann, plan, a, 1000).status() == 404
+    expect (ann.get(plan).body, ann.get("{plan}/tiles").body) == replies
+  })
+}
+
+fn one_row(width: Int) -> Text {
+  """
+    \{"region":\{"x":0,"y":0,"width":{width},"height":1},
+    "field_of_view":\{"width":1,"height":1},"overlap":0,
+    "focus_points":[\{"x":0,"y":0,"z":50},\{"x":100,"y":0,"z":50},\{"x":0,"y":1,"z":50}]}
+    """
+}
+
+test "a plan that needs over 100 bookings is saved, and its bookings are refused" with scenarios {
+  with_server(() => {
+    (a, ann) = (add_instrument(log_in("manager")), add_user("ann"))
+    plans = [100, 101].map(width => "/plans/{save_plan(ann, scan: one_row(width)).text_at("id")}")
+    most = get_bookings(ann, plans[0], a, 59_950)
+    expect most.int_at("bookings.size") == 100 and most.int_at("total_minutes") == 200
+    expect is_refused(get_bookings(ann, plans[1], a, 59_950), "too_long")
+  })
+}
+
+test "bookings that are asked for while the instrument changes come from one version of it"
+    with scenarios {
+  with_server(() => {
+    (manager, ann) = (log_in("manager"), add_user("ann"))
+    (plan, a) = ("/plans/{save_plan(ann).text_at("id")}", add_instrument(manager))
+    before = get_bookings(ann, plan, a, 1000).body
+
+    // Its speed would show in any bookings that were let through by the old limits.
+    short = instrument_json.replace(`"max":100,"speed":100`, `"max":50,"speed":1`)
+    replies = simulate(only: [], () => {
+      tasks.map_index(3, i => if i == 1 {
+        manager.put("/instruments/{a}", short)
+      } else {
+        get_bookings(ann, plan, a, 1000)
+      })
+    })
+
+    expect replies[1].status() == 200
+    for i in [0, 2] {
+      expect replies[i].body == before or is_refused(replies[i], "beyond_travel")
+    }
+
+    expect is_refused(get_bookings(ann, plan, a, 1000), "beyond_travel")
+  })
+}
+
+// Each user is a customer of their own. The next three tests find each route by themselves.
+fn set_up_customer(name: Str, scan: Str) -> Customer {
+  (owner, spare) = (add_user(name), log_in(name))
+  expect save_plan(owner, "{name}'s slide", scan).status() == 201
 
   // The password is too short, so this leaves a code that the search can still use.
   expect set_password(reset_code(name), "short").status() == 400
 
   Customer {
     people: [owner],
-    staff: [manager],
+    staff: [log_in("manager")],
     staff_only: ["/users", "/users/*", "POST PUT DELETE /instruments/*"],
     leavers: [(spare, spare.new_request("POST", "/logout", ""))],
   }
 }
 
-// `two_worlds` can't be given these requests. It would try every combination of the scene's words
-// in their three inputs, which is over a million.
+// `two_worlds` can't be given the request for a stretch, since it would then try every combination
+// of the scene's words in its three inputs.
 fn set_up_with_queries(name: Str) -> Customer {
-  customer = set_up_customer(name)
+  customer = set_up_customer(name, scan_json)
   owner = customer.people[0]
   plan = "/plans/{owner.get("/plans").text_at("plans.0.id")}"
   expect owner.get("{plan}/tiles?first=1&count=2").status() == 200
+  instrument = add_instrument(customer.staff[0])
+  expect get_bookings(owner, plan, instrument, 1000).status() == 200
   customer
 }
 
 test "each route keeps users apart" with scenarios {
   set_time_limit(5m)
 
-  // Every user may read every instrument.
-  access_test.run(with_server, set_up_with_queries, [:shared("GET /instruments/*")])
+  // Every user may read every instrument, and ask for their own plans' bookings on it.
+  access_test.run(with_server, set_up_with_queries, [
+    :shared("GET /instruments/*"),
+    :shared_input("GET /plans/:id/bookings", "instrument"),
+  ])
 }
 
 // This sends thousands of generated requests, and fails if one breaks a rule in state.stet, causes
@@ -1085,11 +1237,32 @@ test "no sequence of requests breaks a rule" (seed: request_search.Seed) with sc
   request_search.run(with_server, seed, set_up_with_queries)
 }
 
+// `two_worlds` tries every word and number in its scene in each of the three inputs of a plan's
+// bookings, in every combination. So these have no numbers but 0 and 1.
+const unit_scan = """
+  \{"region":\{"x":0,"y":0,"width":1,"height":1},
+  "field_of_view":\{"width":1,"height":1},"overlap":0,
+  "focus_points":[\{"x":0,"y":0,"z":0},\{"x":1,"y":0,"z":0},\{"x":0,"y":1,"z":0}]}
+  """
+
+const unit_instrument = """
+  \{"name":"A",
+  "x":\{"min":0,"max":1,"speed":1},"y":\{"min":0,"max":1,"speed":1},"z":\{"min":0,"max":1,"speed":1},
+  "settle_ms":0,"setup_minutes":0,"slot_minutes":1,"max_slots":1}
+  """
+
 // This runs in two worlds, and Ann saves her plan in only one. Then Bo and a guest try every
 // route, and the test fails if they're sent anything different.
 test "nobody else can tell that Ann has a plan" with scenarios {
+  set_time_limit(5m)
   two_worlds.run(with_server, worlds => {
-    (ann, bo) = (set_up_customer("ann").people[0], set_up_customer("bo").people[0])
-    _ = worlds.secretly(owner: ann, outsiders: [bo, anonymous()], () => save_plan(ann, "secret"))
+    (ann, bo) =
+      (set_up_customer("ann", unit_scan).people[0], set_up_customer("bo", unit_scan).people[0])
+    _ = add_instrument(log_in("manager"), unit_instrument)
+    _ = worlds.secretly(
+      owner: ann,
+      outsiders: [bo, anonymous()],
+      () => save_plan(ann, "secret", unit_scan),
+    )
   })
 }

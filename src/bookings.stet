@@ -1,0 +1,60 @@
+// The route that says how to book an instrument for a plan. It reserves and saves nothing.
+import error
+import json { Json }
+import server/http { Request, Response, SignedIn }
+import server/verbs { Verbs }
+import ./access
+import ./booking { Booking, ExposureMs, TooLong, max_bookings }
+import ./instrument { Instrument }
+import ./planner
+import ./scan { Scan }
+import ./state { database }
+import ./travel { BeyondTravel }
+
+pub fn add_routes(edit router: http.Router<Text>) { router.read("GET /plans/:id/bookings", show) }
+
+type InstrumentId = Text where not it.is_empty(), "can't be empty"
+
+data BookingsQuery is http.Query { instrument: InstrumentId, exposure_ms: ExposureMs }
+data BookingsResponse is Json { bookings: List<Booking>, total_minutes: Int }
+
+// As in the margin's refusal, floats are written without trailing zeros.
+fn travel_error(beyond: BeyondTravel) -> error.Error {
+  (lowest, highest) = (F64(beyond.lowest), F64(beyond.highest))
+  (low, high) = (F64(beyond.allowed.min), F64(beyond.allowed.max))
+  error.new(
+    422,
+    "Along {beyond.axis}, the tiles need {lowest} to {highest} µm, and the allowed range is {low} to {high} µm.",
+    code: "beyond_travel",
+  )
+}
+
+fn too_long_error(too_long: TooLong) -> error.Error {
+  match too_long {
+    :for_one_booking =>
+      error.new(422, "The setup and one tile don't fit in a booking.", code: "too_long")
+    :for_all_bookings =>
+      error.new(422, "The plan would take more than {max_bookings} bookings.", code: "too_long")
+  }
+}
+
+fn bookings_as_json(scan: Scan, instrument: Instrument, exposure_ms: ExposureMs) -> Text {
+  planned = planner.run(scan) catch _ { panic("only a scan that can be planned is saved") }
+  bookings = booking.book(planned.tiles, instrument, exposure_ms) catch refusal {
+    fail match refusal {
+      BeyondTravel(beyond) => travel_error(beyond)
+      TooLong(too_long) => too_long_error(too_long)
+    }
+  }
+
+  total_minutes = bookings.sum(booked => booked.minutes)
+  json.encode(BookingsResponse { bookings, total_minutes })
+}
+
+// This goes through every tile, so other requests are served meanwhile.
+fn show(caller: SignedIn<Text>, request: Request, id: Str, query: BookingsQuery) -> Response {
+  state = database.state()
+  saved = access.plan(state, access.viewer_for(caller), id)
+  instrument = error.found(state.instruments.get(query.instrument))
+  http.json(200, request.compute(() => bookings_as_json(saved.scan, instrument, query.exposure_ms)))
+}
