@@ -1167,6 +1167,39 @@ test "a plan that needs over 100 bookings is saved, and its bookings are refused
   })
 }
 
+const slide_scan = """
+  \{"region":\{"x":10000,"y":10000,"width":60000,"height":24000},
+  "field_of_view":\{"width":332.8,"height":332.8},"overlap":33.28,
+  "focus_points":[\{"x":10000,"y":10000,"z":3000},\{"x":70000,"y":10000,"z":3012},
+  \{"x":10000,"y":34000,"z":2994},\{"x":70000,"y":34000,"z":3006}]}
+  """
+
+const slide_scanner = """
+  \{"name":"B",
+  "x":\{"min":0,"max":130000,"speed":10000},
+  "y":\{"min":0,"max":85000,"speed":10000},
+  "z":\{"min":0,"max":10000,"speed":1000},
+  "settle_ms":100,"setup_minutes":10,"slot_minutes":15,"max_slots":16}
+  """
+
+test "a whole slide takes two bookings, whose tiles together are the plan's" with scenarios {
+  with_server(() => {
+    (b, ann) = (add_instrument(log_in("manager"), slide_scanner), add_user("ann"))
+    plan = "/plans/{save_plan(ann, scan: slide_scan).text_at("id")}"
+    expect get_bookings(ann, plan, b, 1200).body
+      == `{"bookings":[{"first":0,"count":10375,"duration_ms":14398720,"minutes":240},`
+        + `{"first":10375,"count":5906,"duration_ms":8454950,"minutes":150}],"total_minutes":390}`
+
+    first = ann.get("{plan}/tiles?first=0&count=10375")
+    second = ann.get("{plan}/tiles?first=10375&count=5906")
+    expect second.int_at("rows") == 81 and second.int_at("columns") == 201
+    expect second.json_at("tiles.0")
+      == `{"row":51,"column":76,"x":32811.5200,"y":25294.7200,"z":3000.7386}`
+    expect (first.json_at("tiles") + second.json_at("tiles")).replace("][", ",")
+      == ann.get("{plan}/tiles").json_at("tiles")
+  })
+}
+
 test "bookings that are asked for while the instrument changes come from one version of it"
     with scenarios {
   with_server(() => {

@@ -1,0 +1,2 @@
+
+3346166569 6959 13 2 4016
