@@ -43,6 +43,30 @@ def check_tiles(body):
             assert next(tiles) == expected, expected
 
 
+def check_bookings(plan, token):
+    """Every move is 1999 µm along x or y, which takes a second, and is slower than the focus."""
+    travel = {"min": -1_000_000, "max": 1_000_000, "speed": 1999}
+    instrument = {"name": "é" * 200, "x": travel, "y": travel, "z": travel} | {
+        "settle_ms": 60_000,
+        "setup_minutes": 1440,
+        "slot_minutes": 1440,
+        "max_slots": 1000,
+    }
+    manager = json.loads(call("/login", MANAGER))["token"]
+    added = json.loads(call("/instruments", instrument, manager))
+    path = f"{plan}/bookings?instrument={added['id']}&exposure_ms=3600000"
+    with ThreadPoolExecutor(4) as pool:
+        replies = list(pool.map(lambda _: json.loads(call(path, token=token)), range(4)))
+
+    def booking(first, count, days):
+        duration = 86_400_000 + count * 3_660_000 + (count - 1) * 1000
+        return {"first": first, "count": count, "duration_ms": duration, "minutes": days * 1440}
+
+    bookings = [booking(23_576 * i, 23_576, 1000) for i in range(10)]
+    bookings.append(booking(235_760, 14_240, 605))
+    assert replies == [{"bookings": bookings, "total_minutes": 10_605 * 1440}] * 4, replies[0]
+
+
 server = start()
 try:
     logged("listening")
@@ -59,6 +83,9 @@ try:
     logged("listening")
     with ThreadPoolExecutor(4) as pool:
         assert all(pool.map(lambda _: call(path, token=token) == first, range(4)))
+
+    assert call(f"{path}?first=0&count={SIDE * SIDE}", token=token) == first
+    check_bookings(f"/plans/{plan['id']}", token)
 
     server.terminate()
     assert server.wait(30) == 0

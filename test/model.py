@@ -2,9 +2,11 @@
 """Compares the built server's replies with a model in exact fractions, on random scans.
 
 The proofs stop at the planner, so this covers the way there and back: the request's fields, the
-store, the replies' fields and a refusal's code. The model's lengths are in nanometres.
+store, the replies' fields and a refusal's code. The model's lengths are in nanometres. Each plan
+that's saved is also booked on a random instrument.
 """
 import json
+import math
 import random
 import re
 import urllib.error
@@ -14,7 +16,8 @@ from fractions import Fraction
 from built_server import MANAGER, call, logged, start
 
 METRE = 10**9
-rng = random.Random(1)
+rng, booking_rng = random.Random(1), random.Random(2)
+booking_outcomes = Counter()
 
 
 def centres(low, length, field, overlap):
@@ -68,14 +71,91 @@ def ask(path, token, body=None):
     return json.loads(call(path, body, token), parse_float=Fraction)
 
 
-def refusal_message(token, scan, code):
+def message_of_422(path, token, sent, code):
     try:
-        ask("/plans", token, {"name": "slide", "scan": scan})
+        ask(path, token, sent)
     except urllib.error.HTTPError as refusal:
         body = json.load(refusal)
-        assert (refusal.code, body["error"]) == (422, code), scan
+        assert (refusal.code, body["error"]) == (422, code), (path, sent)
         return body["message"]
-    raise AssertionError((code, scan))
+    raise AssertionError((code, path, sent))
+
+
+def refusal_message(token, scan, code):
+    return message_of_422("/plans", token, {"name": "slide", "scan": scan}, code)
+
+
+def numbers_in(message):
+    return [Fraction(number) for number in re.findall(r"-?\d[\d.]*", message)]
+
+
+def model_bookings(tiles, instrument, exposure):
+    """Returns None if a tile doesn't fit. These plans are too small to need 100 bookings."""
+    moves = [
+        math.ceil(max(abs(a[axis] - b[axis]) * 1000 / instrument[axis]["speed"] for axis in "xyz"))
+        for a, b in zip(tiles, tiles[1:])
+    ]
+    slot = instrument["slot_minutes"]
+
+    def booking(first, end):
+        imaging = (end - first) * (instrument["settle_ms"] + exposure)
+        ms = instrument["setup_minutes"] * 60_000 + imaging + sum(moves[first : end - 1])
+        minutes = math.ceil(Fraction(ms, slot * 60_000)) * slot
+        return {"first": first, "count": end - first, "duration_ms": ms, "minutes": minutes}
+
+    bookings, first = [], 0
+    while first < len(tiles):
+        choices = [booking(first, end) for end in range(first + 1, len(tiles) + 1)]
+        fitting = [it for it in choices if it["minutes"] <= instrument["max_slots"] * slot]
+        if not fitting:
+            return None
+        bookings.append(fitting[-1])
+        first += fitting[-1]["count"]
+    return bookings
+
+
+def random_travel(positions):
+    """Each limit is as near the tiles as it can be, or now and then a nanometre too near."""
+    low = math.floor(min(positions) * 1000) + (booking_rng.random() < 0.05)
+    high = math.ceil(max(positions) * 1000) - (booking_rng.random() < 0.05)
+    low, high = sorted(max(-METRE, min(METRE, limit)) for limit in (low, high))
+    speed = booking_rng.randint(1, 10 ** booking_rng.randint(0, 6))
+    return micrometres(min=low, max=high) | {"speed": speed}
+
+
+def try_booking(token, plan, tiles):
+    sent = {axis: random_travel([tile[axis] for tile in tiles]) for axis in "xyz"} | {
+        "name": "instrument",
+        "settle_ms": booking_rng.choice([0, 50, 60_000]),
+        "setup_minutes": booking_rng.randint(0, 2),
+        "slot_minutes": booking_rng.randint(1, 5),
+        "max_slots": booking_rng.randint(1, 4),
+    }
+    instrument = json.loads(json.dumps(sent), parse_float=Fraction)
+    exposure = booking_rng.randint(1, 100_000)
+    added = ask("/instruments", token, sent)
+    path = f"{plan}/bookings?instrument={added['id']}&exposure_ms={exposure}"
+
+    for axis in "xyz":
+        needed = [tile[axis] for tile in tiles]
+        low, high = instrument[axis]["min"], instrument[axis]["max"]
+        if not all(low <= position <= high for position in needed):
+            message = message_of_422(path, token, None, "beyond_travel")
+            assert message.startswith(f"Along {axis},"), (sent, message)
+            assert numbers_in(message) == [min(needed), max(needed), low, high], (sent, message)
+            return axis
+
+    bookings = model_bookings(tiles, instrument, exposure)
+    if bookings is None:
+        message_of_422(path, token, None, "too_long")
+        return "too_long"
+
+    total = sum(booking["minutes"] for booking in bookings)
+    assert ask(path, token) == {"bookings": bookings, "total_minutes": total}, (path, sent)
+    booking = booking_rng.choice(bookings)
+    stretch = ask(f"{plan}/tiles?first={booking['first']}&count={booking['count']}", token)
+    assert stretch["tiles"] == tiles[booking["first"] :][: booking["count"]], booking
+    return "one booking" if len(bookings) == 1 else "several"
 
 
 def try_one_scan(token, margin):
@@ -108,8 +188,7 @@ def try_one_scan(token, margin):
     low, high = allowed_heights(points, margin)
     if not all(low <= z <= high for z in heights):
         message = refusal_message(token, scan, "focus_beyond_margin")
-        numbers = [Fraction(number) for number in re.findall(r"-?\d[\d.]*", message)]
-        assert numbers == [min(heights), max(heights), low, high], (scan, message)
+        assert numbers_in(message) == [min(heights), max(heights), low, high], (scan, message)
         return "focus_beyond_margin"
 
     plan = ask("/plans", token, {"name": "slide", "scan": scan})
@@ -118,6 +197,7 @@ def try_one_scan(token, margin):
     summary = size | {"tile_count": len(tiles), "lowest_z": min(heights), "highest_z": max(heights)}
     assert {name: plan[name] for name in summary} == summary, scan
     assert ask(f"/plans/{plan['id']}", token) == plan, scan
+    booking_outcomes[try_booking(token, f"/plans/{plan['id']}", tiles)] += 1
     return "planned"
 
 
@@ -139,3 +219,4 @@ assert len(outcomes) == 4 and outcomes["planned"] > 800, outcomes
 for margin in [0, 1, 12_345]:
     outcomes = try_scans(200, margin)
     assert min(outcomes["planned"], outcomes["focus_beyond_margin"]) > 20, outcomes
+assert len(booking_outcomes) == 6 and min(booking_outcomes.values()) > 20, booking_outcomes
