@@ -39,6 +39,19 @@ fn too_long_error(too_long: TooLong) -> error.Error {
 }
 
 fn bookings_as_json(scan: Scan, instrument: Instrument, exposure_ms: ExposureMs) -> Text {
+  // This returns whenever the scan's tiles can be booked, and what it writes reads back as their
+  // bookings.
+  claim planner.run(scan) returns planned
+    and succeeds == (booking.book(planned.tiles, instrument, exposure_ms) succeeds)
+  claim if succeeds {
+    planner.run(scan) returns planned
+      and booking.book(planned.tiles, instrument, exposure_ms) returns bookings
+      and json.spells(result, BookingsResponse {
+        bookings,
+        total_minutes: bookings.sum(it => it.minutes),
+      })
+  }
+
   planned = planner.run(scan) catch _ { panic("only a scan that can be planned is saved") }
   bookings = booking.book(planned.tiles, instrument, exposure_ms) catch refusal {
     fail match refusal {

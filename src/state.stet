@@ -55,7 +55,8 @@ pub State is saved_state.Stored {
     proved require kept_never_edited
 
     by_manager = instruments.all_changes(before.instruments, (_, _, _) => tx.role >= manager_role)
-    tx.guard_rule("only a manager can change instruments", by_manager)
+    kept_by_manager = tx.keeps_rule("only a manager can change instruments", by_manager)
+    proved require kept_by_manager
 
     // A request may break this rule. It has a message, so that gets 409 and not 500.
     plan_count = plans.count_under(tx.user_id)

@@ -13,6 +13,13 @@ pub Stretch is http.Query { null_is_none = false }
 
 // Fails with 400 unless the stretch is wholly within the tiles.
 pub fn Stretch.pick(self, take tiles: List<Tile>) -> List<Tile> {
+  claim match (@first, @count) {
+    (none, none) => succeeds and result == old tiles
+    (some(first), some(count)) if first + count <= (old tiles).size =>
+      succeeds and result == (old tiles)[first..first + count]
+    else => fails
+  }
+
   if @first is none and @count is none { return tiles }
 
   first = error.check_field("first", @first, "is needed with count")
