@@ -121,7 +121,6 @@ fn fill(tiles: [Tile], instrument: Instrument, exposure_ms: ExposureMs, first: I
   if duration_ms > longest_ms { fail TooLong.for_one_booking }
 
   while end < tiles.size {
-    invariant first < end <= tiles.size
     invariant duration_ms == job.time_for(first, end) and 1 <= duration_ms <= longest_ms
 
     with_next = duration_ms + move_ms(instrument, tiles[end - 1], tiles[end]) + tile_ms

@@ -41,10 +41,7 @@ proof fn no_fewer_would_do(job: Job, full: [Booking]) {
   claim every other: List<Booking> {
     if job.is_done_by(other) { other.size >= full.size }
   } by {
-    if other.size < full.size {
-      full_ones_stay_ahead(job, full, other, other.size)
-      prove full[other.size].first < job.tiles.size
-    }
+    if other.size < full.size { full_ones_stay_ahead(job, full, other, other.size) }
   }
 }
 
@@ -53,7 +50,6 @@ proof fn more_are_needed(job: Job, full: [Booking]) {
   claim every other: List<Booking> {
     if job.is_done_by(other) { other.size > full.size }
   } by {
-    no_fewer_would_do(job, full)
     if other.size == full.size { full_ones_stay_ahead(job, full, other, other.size) }
   }
 }
