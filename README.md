@@ -3,6 +3,7 @@
 An HTTP service that plans tiled scans for a shared microscope. Give it a region, the field of view,
 the overlap and some focus points. It lays tiles over the region in serpentine order, and gives each
 one's stage position and its focus height on the least-squares plane. Plans are saved for reruns.
+It also says whether one of the facility's instruments can run a plan, and how long to book it.
 The facility manager adds users by email, and users set or reset a password with a mailed code.
 
 ## Run it
@@ -51,8 +52,9 @@ adjusted to fit. Still check a plan before you run it, starting with its `lowest
 - The margin can't catch a height that was measured or typed wrongly.
 - It's checked only when a plan is saved. A plan that's already saved gives the same replies
   whatever the margin is now, even if it was saved before there was one.
-- The instrument's limits of travel aren't checked. A region that starts at a metre and is a metre
-  wide has tiles nearly two metres out.
+- Saving a plan needs no instrument, and checks no travel. Nor does listing its tiles. A region that
+  starts at a metre and is a metre wide has tiles nearly two metres out. Only asking for a plan's
+  bookings checks it against an instrument.
 
 | Route | Who | What it does |
 |-|-|-|
@@ -62,10 +64,45 @@ adjusted to fit. Still check a plan before you run it, starting with its `lowest
 | `POST /users`, `GET /users`, `DELETE /users/:id` | a manager | Adds, lists or removes users. |
 | `POST /plans`, `GET /plans`, `DELETE /plans/:id` | a user | Saves, lists or deletes their plans. |
 | `GET /plans/:id` | its owner | Gives the scan, its size, and its lowest and highest focus height. |
-| `GET /plans/:id/tiles` | its owner | Runs the plan, or reruns it. |
+| `GET /plans/:id/tiles` | its owner | Runs the plan, or reruns it. May take `first` and `count`. |
+| `GET /plans/:id/bookings` | its owner | Takes `instrument` and `exposure_ms`, and says how to book it. |
+| `POST /instruments`, `PUT /instruments/:id`, `DELETE /instruments/:id` | a manager | Adds, replaces or removes an instrument. |
+| `GET /instruments`, `GET /instruments/:id` | a user | Lists the instruments, or gives one. |
 | `GET /healthz` | anyone | Says that the server is up. |
 
 A list takes `limit`, and `from`, which is the `next` of the page before.
+
+## Book an instrument
+
+A manager describes each instrument once:
+
+    curl 127.0.0.1:8080/instruments -H "Authorization: Bearer $MANAGER_TOKEN" --json '{"name": "A",
+      "x": {"min": 0, "max": 1000, "speed": 900},
+      "y": {"min": 0, "max": 1000, "speed": 300},
+      "z": {"min": 0, "max": 100, "speed": 100},
+      "settle_ms": 50, "setup_minutes": 1, "slot_minutes": 1, "max_slots": 2}'
+
+Every field is required. `min` and `max` are the limits of travel, and the rest are whole numbers:
+`speed` in micrometres per second (1 to 1,000,000), `settle_ms` (0 to 60,000), `setup_minutes` (0 to
+1,440), `slot_minutes` (1 to 1,440) and `max_slots`, the most that one booking may take (1 to 1,000).
+
+Ann asks how to book it for her plan, given the time to image one tile (1 to 3,600,000 ms):
+
+    curl "127.0.0.1:8080/plans/$ID/bookings?instrument=$INSTRUMENT&exposure_ms=15000" -H "Authorization: Bearer $TOKEN"
+
+    {"bookings":[{"first":0,"count":3,"duration_ms":105350,"minutes":2},
+                 {"first":3,"count":3,"duration_ms":105350,"minutes":2}],"total_minutes":4}
+
+A booking begins with the setup, which includes reaching its first tile. Each tile then takes the
+settling time and the exposure. A move between tiles takes as long as its slowest axis, rounded up to
+a millisecond. `minutes` is the duration rounded up to whole slots. For the second booking's tiles:
+
+    curl "127.0.0.1:8080/plans/$ID/tiles?first=3&count=3" -H "Authorization: Bearer $TOKEN"
+
+That reply's `rows` and `columns` are still the whole plan's. A plan gets 422 `beyond_travel` if a
+tile's x, y or z is outside the limits, and otherwise 422 `too_long` if it needs over 100 bookings or
+one tile doesn't fit in a booking. Asking reserves and saves nothing, and uses the instrument as it
+is now, so ask again if the manager changes it.
 
 ## Hand over to a new manager
 
@@ -77,7 +114,8 @@ A manager can remove any manager who was added before them, but not themselves o
    manager who was removed doesn't bring them back. The server then starts with a warning in its log.
 3. The successor logs in, and finds the old manager's `id` in `GET /users`.
 4. They send `DELETE /users/:id`. That ends the old manager's sessions at once, and deletes their
-   plans. The users whom they added or invited stay, so look through the list.
+   plans. The users whom they added or invited stay, so look through the list. Instruments stay
+   too.
 
 Managers from before this was possible count as added together. They can't remove each other, and a
 new one can remove any of them.
@@ -102,9 +140,22 @@ Together these allow a scan only one list of tiles, so a change that moves a til
 unless it changes the claims too. The planner is also proved to finish without a panic. That leaves
 out running out of memory or time, or out of stack in the library for big numbers.
 
+**Proved,** of bookings, for any tiles, instrument and exposure:
+- There are none if a tile is beyond the limits of travel. Just those plans are refused for travel.
+- They image every tile exactly once, in order, and each takes as many tiles as fit.
+- Each gives its exact duration and the fewest whole slots that hold it, and is no longer than the
+  instrument allows.
+- No fewer bookings would image the tiles in that order. There are at most 100, and a plan is refused
+  as too long only if no 100 would do.
+- Working them out from the tiles finishes without a panic.
+
 **Proved,** of the server:
 - A route saves a plan only if it can be run, and `POST /plans` saves the name and scan that it was
-  given. The JSON that's made for a run reads back as the planner's tiles.
+  given. The JSON that's made for a run reads back as the planner's tiles, or as just the stretch
+  that was asked for. A stretch is refused if half of it is missing or it runs past the last tile.
+- The JSON that's made for a plan's bookings reads back as the bookings of the planner's tiles, and
+  the total of their minutes.
+- No route adds, replaces or removes an instrument for anyone but a manager.
 - A route saves a plan only if every tile's focus height is within the margin of the measured
   heights, and the margin's check refuses no other scan. Reading the margin from `FOCUS_MARGIN` is
   only tested.
@@ -121,14 +172,18 @@ startup. That those work as they should is only tested. Nor can the code take th
 act as any user.
 
 **Checked on every change:** nobody has more than 10,000 plans. So are the rules above about who may
-change a plan.
+change a plan or an instrument.
 
 **Only tested:**
-- Reading a scan from a request, the JSON's field names, a refusal's status and code, and that each
-  route passes on the right plan and sends the reply that was made for it. test/model.py compares
-  the replies for 1,600 random scans, at four margins, with exact arithmetic.
-- What a refusal says, and that the margin's comes only when no other does.
-- That a saved plan gives the same replies after the margin has changed.
+- Reading a scan, an instrument or a query from a request, the JSON's field names, a refusal's status
+  and code, and that each route passes on the right plan and instrument, and sends the reply that was
+  made for it. test/model.py compares the replies for 1,600 random scans, at four margins, with exact
+  arithmetic, and books each that's saved on a random instrument.
+- What a refusal says, such as the axis that's beyond travel and its ranges, and that the margin's
+  comes only when no other does.
+- That a saved plan gives the same replies after the margin or an instrument has changed.
+- That an instrument is saved as it was sent, is listed in order, and outlasts restarts and the
+  manager who added it.
 - That a manager can be removed only by a later one. The role that's worked out for a new manager is
   proved to be above all those that it's given, and the account library does the rest.
   test/earlier_managers.py tries it on data that an earlier build saved.
@@ -137,6 +192,6 @@ change a plan.
 - That plans survive crashes and disk faults, and are deleted with their user.
 - That a deleted plan's id isn't given to another. The proofs would allow a route that did that.
 - That plans saved by an earlier build give the same replies. test/earlier_build.py reruns four that
-  the first build saved.
+  the first build saved, and test/earlier_plan_booked.py books one from before there were instruments.
 - Everything else about accounts, codes and mail. Mail is tested with a simulated relay, and by
   test/relay.py with one that needs TLS and a login. That script needs `openssl`.

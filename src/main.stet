@@ -1,5 +1,6 @@
-// A service that plans tiled microscope scans. planner.stet works out the tiles, accounts.stet and
-// plans.stet have the routes, state.stet has the data, and access.stet says who may see it.
+// A service that plans tiled microscope scans. planner.stet works out the tiles, and booking.stet
+// their bookings. accounts.stet, plans.stet, instruments.stet and bookings.stet have the routes,
+// state.stet has the data, and access.stet says who may see it.
 //
 // What must never happen, and what stops it:
 // - A scan has a gap, too little overlap, a jump or a wrong focus height. The claims on
@@ -8,6 +9,10 @@
 // - A plan is saved with a focus height beyond the margin. Another claim below rules that out.
 // - A later build gives a saved plan other tiles. The claims on `planner.run` allow just one
 //   answer, and test/earlier_build.py compares it with the first build's.
+// - Bookings miss or repeat a tile, overrun, are more than are needed, or send an instrument beyond
+//   its limits of travel. The claims on `booking.book` rule those out.
+// - Someone who isn't a manager changes an instrument. `State.rules` refuses that, and every route
+//   is proved to pass it.
 // - Someone gets in whom the manager didn't add. package.stet lets no route sign anyone up, and the
 //   one that invites takes a `Staff` caller.
 // - The facility is left with no manager. Each has a higher role than those before, and the library
