@@ -64,8 +64,8 @@ None.
 - The body that replaces an instrument has no `id`. A bad body gets 400 even if the id is unknown.
 - Bookings are refused for the first of these that applies: 400 for a missing, empty or bad
   parameter, 404 for the plan or the instrument, 422 `beyond_travel`, and 422 `too_long`.
-- A tile exactly at a limit of travel is accepted, and its field's edge may be beyond it. The refusal
-  names the first of x, y and z that's outside, with the range needed and the range allowed.
+- A tile exactly at a limit of travel is accepted, and its field's edge may be beyond it. The
+  refusal names the first of x, y and z that's outside, with the range needed and the range allowed.
 - Each booking takes as many tiles as fit, and exactly full fits. So there are as few bookings as
   possible, though another split might take fewer minutes in all.
 - A stretch of tiles gets 400 if `first` or `count` is alone, empty or not a whole number, or if the

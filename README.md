@@ -84,7 +84,8 @@ A manager describes each instrument once:
 
 Every field is required. `min` and `max` are the limits of travel, and the rest are whole numbers:
 `speed` in micrometres per second (1 to 1,000,000), `settle_ms` (0 to 60,000), `setup_minutes` (0 to
-1,440), `slot_minutes` (1 to 1,440) and `max_slots`, the most that one booking may take (1 to 1,000).
+1,440), `slot_minutes` (1 to 1,440) and `max_slots`, the most that one booking may take (1 to
+1,000).
 
 Ann asks how to book it for her plan, given the time to image one tile (1 to 3,600,000 ms):
 
@@ -94,15 +95,16 @@ Ann asks how to book it for her plan, given the time to image one tile (1 to 3,6
                  {"first":3,"count":3,"duration_ms":105350,"minutes":2}],"total_minutes":4}
 
 A booking begins with the setup, which includes reaching its first tile. Each tile then takes the
-settling time and the exposure. A move between tiles takes as long as its slowest axis, rounded up to
-a millisecond. `minutes` is the duration rounded up to whole slots. For the second booking's tiles:
+settling time and the exposure. A move between tiles takes as long as its slowest axis, rounded up
+to a millisecond. `minutes` is the duration rounded up to whole slots. For the second booking's
+tiles:
 
     curl "127.0.0.1:8080/plans/$ID/tiles?first=3&count=3" -H "Authorization: Bearer $TOKEN"
 
 That reply's `rows` and `columns` are still the whole plan's. A plan gets 422 `beyond_travel` if a
-tile's x, y or z is outside the limits, and otherwise 422 `too_long` if it needs over 100 bookings or
-one tile doesn't fit in a booking. Asking reserves and saves nothing, and uses the instrument as it
-is now, so ask again if the manager changes it.
+tile's x, y or z is outside the limits, and otherwise 422 `too_long` if it needs over 100 bookings
+or one tile doesn't fit in a booking. Asking reserves and saves nothing, and uses the instrument as
+it is now, so ask again if the manager changes it.
 
 ## Hand over to a new manager
 
@@ -145,8 +147,8 @@ out running out of memory or time, or out of stack in the library for big number
 - They image every tile exactly once, in order, and each takes as many tiles as fit.
 - Each gives its exact duration and the fewest whole slots that hold it, and is no longer than the
   instrument allows.
-- No fewer bookings would image the tiles in that order. There are at most 100, and a plan is refused
-  as too long only if no 100 would do.
+- No fewer bookings would image the tiles in that order. There are at most 100, and a plan is
+  refused as too long only if no 100 would do.
 - Working them out from the tiles finishes without a panic.
 
 **Proved,** of the server:
@@ -175,10 +177,10 @@ act as any user.
 change a plan or an instrument.
 
 **Only tested:**
-- Reading a scan, an instrument or a query from a request, the JSON's field names, a refusal's status
-  and code, and that each route passes on the right plan and instrument, and sends the reply that was
-  made for it. test/model.py compares the replies for 1,600 random scans, at four margins, with exact
-  arithmetic, and books each that's saved on a random instrument.
+- Reading a scan, an instrument or a query from a request, the JSON's field names, a refusal's
+  status and code, and that each route passes on the right plan and instrument, and sends the reply
+  that was made for it. test/model.py compares the replies for 1,600 random scans, at four margins,
+  with exact arithmetic, and books each that's saved on a random instrument.
 - What a refusal says, such as the axis that's beyond travel and its ranges, and that the margin's
   comes only when no other does.
 - That a saved plan gives the same replies after the margin or an instrument has changed.
@@ -192,6 +194,7 @@ change a plan or an instrument.
 - That plans survive crashes and disk faults, and are deleted with their user.
 - That a deleted plan's id isn't given to another. The proofs would allow a route that did that.
 - That plans saved by an earlier build give the same replies. test/earlier_build.py reruns four that
-  the first build saved, and test/earlier_plan_booked.py books one from before there were instruments.
+  the first build saved, and test/earlier_plan_booked.py books one from before there were
+  instruments.
 - Everything else about accounts, codes and mail. Mail is tested with a simulated relay, and by
   test/relay.py with one that needs TLS and a login. That script needs `openssl`.

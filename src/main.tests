@@ -1280,7 +1280,9 @@ const unit_scan = """
 
 const unit_instrument = """
   \{"name":"A",
-  "x":\{"min":0,"max":1,"speed":1},"y":\{"min":0,"max":1,"speed":1},"z":\{"min":0,"max":1,"speed":1},
+  "x":\{"min":0,"max":1,"speed":1},
+  "y":\{"min":0,"max":1,"speed":1},
+  "z":\{"min":0,"max":1,"speed":1},
   "settle_ms":0,"setup_minutes":0,"slot_minutes":1,"max_slots":1}
   """
 
