@@ -1,7 +1,11 @@
 # Notes
 
 ## Open questions
-None.
+- Is a straight seam worth an extra booking? The ticket "End a booking at the end of a row" has a
+  booking always give back its part of a row, but that can break rule 10, which the ticket doesn't
+  name. Three rows of four, with room for six tiles, would take three bookings where two would do,
+  and a plan that 100 bookings can image could be refused as `too_long`. Until the owner says
+  otherwise, rule 10 wins: a booking keeps its part of a row if giving it back would cost a booking.
 
 ## Rules that must always hold
 1. No part of my region is missed: every point of it lies inside at least one tile.
@@ -66,8 +70,12 @@ None.
   parameter, 404 for the plan or the instrument, 422 `beyond_travel`, and 422 `too_long`.
 - A tile exactly at a limit of travel is accepted, and its field's edge may be beyond it. The
   refusal names the first of x, y and z that's outside, with the range needed and the range allowed.
-- Each booking takes as many tiles as fit, and exactly full fits. So there are as few bookings as
-  possible, though another split might take fewer minutes in all.
+- Each booking takes as many tiles as fit, and exactly full fits. If that leaves it partway along a
+  row, it gives those tiles to the next booking and stops at the end of the row before. It keeps
+  them if it holds no row's end, or if the plan would then need more bookings, however the rest
+  were cut.
+- That's decided for each booking in order, so earlier ones get the straight seams if not all can.
+  Another split into as few bookings might have more straight seams, or take fewer minutes in all.
 - A stretch of tiles gets 400 if `first` or `count` is alone, empty or not a whole number, or if the
   stretch is empty or isn't wholly within the plan. An unknown plan, or someone else's, gets 404
   ahead of all those.
