@@ -69,9 +69,17 @@ pub spec fn Job.is_done_by(self, bookings: [Booking]) -> Bool {
   @is_begun_by(bookings) and end_of(bookings, bookings.size) == @tiles.size
 }
 
-// Whether a booking has every tile that's left, or has no room for the next.
+// Whether the tile before `end` is the last of its row.
+pub spec fn Job.is_row_end(self, end: Int) -> Bool {
+  end == @tiles.size or (0 < end < @tiles.size and @tiles[end - 1].row != @tiles[end].row)
+}
+
+// Whether a booking has no room to reach a later row's end, and, if it stops partway along a row,
+// none for the next tile.
 pub spec fn Job.is_full(self, it: Booking) -> Bool {
-  it.first + it.count == @tiles.size or not @fits(it.first, it.first + it.count + 1)
+  end = it.first + it.count
+  (every later in end + 1..@tiles.size + 1 { not (@is_row_end(later) and @fits(it.first, later)) })
+    and (@is_row_end(end) or not @fits(it.first, end + 1))
 }
 
 // Whether a booking gives its true duration, and the fewest whole slots that hold it.
@@ -98,39 +106,72 @@ fn move_ms(instrument: Instrument, from: Tile, to: Tile) -> Int {
   max(x, max(y, z))
 }
 
-// Returns the booking that starts at `first`, and takes as many tiles as fit.
-fn fill(tiles: [Tile], instrument: Instrument, exposure_ms: ExposureMs, first: Int) -> Booking {
-  require 0 <= first < tiles.size
+fn longest_ms(instrument: Instrument) -> Int {
+  instrument.max_slots * instrument.slot_minutes * ms_per_minute
+}
 
-  spec job = Job { tiles, instrument, exposure_ms }
-  claim succeeds == job.fits(first, first + 1)
-  claim if succeeds {
-    result.first == first
-      and 1 <= result.count <= tiles.size - first
-      and job.fits(first, first + result.count)
+// The setup includes the move to the first tile.
+fn first_tile_ms(instrument: Instrument, exposure_ms: ExposureMs) -> Int {
+  instrument.setup_minutes * ms_per_minute + instrument.settle_ms + exposure_ms
+}
+
+fn next_tile_ms(instrument: Instrument, exposure_ms: ExposureMs, from: Tile, to: Tile) -> Int {
+  move_ms(instrument, from, to) + instrument.settle_ms + exposure_ms
+}
+
+// Fills bookings from the last tile backwards. Item n is the earliest place from which n bookings
+// can finish the plan, and the list ends with the first that's 0.
+fn earliest_starts(tiles: [Tile], instrument: Instrument, exposure_ms: ExposureMs) -> List<Int> {
+  var starts: List<Int> = [tiles.size], first = tiles.size
+  while first > 0 {
+    var duration_ms = first_tile_ms(instrument, exposure_ms)
+    if duration_ms > longest_ms(instrument) { fail TooLong.for_one_booking }
+    if starts.size > max_bookings { fail TooLong.for_all_bookings }
+
+    first -= 1
+    while first > 0 {
+      duration_ms += next_tile_ms(instrument, exposure_ms, tiles[first - 1], tiles[first])
+      if duration_ms > longest_ms(instrument) { break }
+      first -= 1
+    }
+
+    starts.push(first)
   }
 
-  claim if succeeds { job.is_full(result) and job.is_timed(result) }
+  starts
+}
 
-  slot_ms = instrument.slot_minutes * ms_per_minute
-  longest_ms = instrument.max_slots * slot_ms
-  tile_ms = instrument.settle_ms + exposure_ms
+fn in_whole_slots(instrument: Instrument, first: Int, end: Int, duration_ms: Int) -> Booking {
+  slots = duration_ms.ceil_div(instrument.slot_minutes * ms_per_minute)
+  Booking { first, count: end - first, duration_ms, minutes: slots * instrument.slot_minutes }
+}
 
-  // The setup includes the move to the first tile.
-  var duration_ms = instrument.setup_minutes * ms_per_minute + tile_ms, end = first + 1
-  if duration_ms > longest_ms { fail TooLong.for_one_booking }
+// Returns the booking that starts at `first`. It takes as many tiles as fit, and then gives back
+// its part of a row, unless it would end before `must_reach`.
+fn fill(
+  tiles: [Tile],
+  instrument: Instrument,
+  exposure_ms: ExposureMs,
+  first: Int,
+  must_reach: Int,
+) -> Booking {
+  require 0 <= first < must_reach <= tiles.size
 
+  var duration_ms = first_tile_ms(instrument, exposure_ms), end = first + 1
+  var to_row_end: Booking? = none
   while end < tiles.size {
-    invariant duration_ms == job.time_for(first, end) and 1 <= duration_ms <= longest_ms
+    if end >= must_reach and tiles[end - 1].row != tiles[end].row {
+      to_row_end = in_whole_slots(instrument, first, end, duration_ms)
+    }
 
-    with_next = duration_ms + move_ms(instrument, tiles[end - 1], tiles[end]) + tile_ms
-    if with_next > longest_ms { break }
+    with_next = duration_ms + next_tile_ms(instrument, exposure_ms, tiles[end - 1], tiles[end])
+    if with_next > longest_ms(instrument) { return to_row_end else break }
+
     duration_ms = with_next
     end += 1
   }
 
-  minutes = duration_ms.ceil_div(slot_ms) * instrument.slot_minutes
-  Booking { first, count: end - first, duration_ms, minutes }
+  in_whole_slots(instrument, first, end, duration_ms)
 }
 
 pub fn book(tiles: [Tile], instrument: Instrument, exposure_ms: ExposureMs) -> List<Booking> {
@@ -144,9 +185,25 @@ pub fn book(tiles: [Tile], instrument: Instrument, exposure_ms: ExposureMs) -> L
   spec job = Job { tiles, instrument, exposure_ms }
   claim if succeeds { job.is_done_by(result) and result.size <= 100 }
 
-  // Each takes as many tiles as fit, and says how long they take.
+  // Each stops at the last row's end that fits, or else takes as many tiles as fit. It says how
+  // long its own tiles take.
   claim if succeeds {
     every it in result { job.is_full(it) and job.is_timed(it) }
+  }
+
+  // One stops partway along a row only if stopping at a row's end that it holds would take more
+  // bookings, however the others were cut.
+  claim if succeeds {
+    every other: List<Booking> {
+      every n in 1..result.size {
+        if job.is_done_by(other)
+            and not job.is_row_end(end_of(result, n))
+            and job.is_row_end(end_of(other, n))
+            and end_of(result, n - 1) < end_of(other, n) < end_of(result, n) {
+          other.size > result.size
+        }
+      }
+    }
   }
 
   // No fewer bookings would do.
@@ -165,20 +222,14 @@ pub fn book(tiles: [Tile], instrument: Instrument, exposure_ms: ExposureMs) -> L
 
   travel.check(tiles, instrument)
 
+  // Each booking has to get far enough that those that are left can finish the plan.
+  starts = earliest_starts(tiles, instrument, exposure_ms)
   var bookings = List<Booking>(), done = 0
-  while done < tiles.size {
-    invariant job.is_begun_by(bookings) and done == end_of(bookings, bookings.size)
-    invariant bookings.size <= 100 and 0 <= done <= tiles.size
-    invariant every it in bookings { job.is_full(it) and job.is_timed(it) }
-
-    proof more_are_needed(job, bookings)
-    proof one_tile_has_to_fit(job, done)
-    if bookings.size == max_bookings { fail TooLong.for_all_bookings }
-    booking = fill(tiles, instrument, exposure_ms, done)
+  for left in reverse 0..starts.size - 1 {
+    booking = fill(tiles, instrument, exposure_ms, done, must_reach: starts[left])
     bookings.push(booking)
     done += booking.count
   }
 
-  proof no_fewer_would_do(job, bookings)
   bookings
 }

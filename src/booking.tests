@@ -1,11 +1,33 @@
+import json
 import ./instrument { Travel }
 import ./planner
 import ./samples { sample_instrument, sample_scan }
+import ./scan { Scan }
 
-// Books the sample scan, and gives each booking as (first, count, duration_ms, minutes).
-fn booked(instrument: Instrument, exposure_ms: ExposureMs) -> List<(Int, Int, Int, Int)> {
-  book(planner.run(sample_scan()).tiles, instrument, exposure_ms)
+// Gives each booking as (first, count, duration_ms, minutes).
+fn booked(
+  instrument: Instrument,
+  exposure_ms: ExposureMs,
+  scan: Scan = sample_scan(),
+) -> List<(Int, Int, Int, Int)> {
+  book(planner.run(scan).tiles, instrument, exposure_ms)
     .map(it => (it.first, it.count, it.duration_ms, it.minutes))
+}
+
+// Each move takes the sample instrument 10 ms.
+fn flat(rows: Int, columns: Int) -> Scan {
+  text = """
+    \{"region":\{"x":0,"y":0,"width":{9 * columns},"height":{3 * rows}},
+    "field_of_view":\{"width":9,"height":3},"overlap":0,
+    "focus_points":[\{"x":0,"y":0,"z":50},\{"x":100,"y":0,"z":50},\{"x":0,"y":1,"z":50}]}
+    """
+  json.try_decode<Scan>(text) else panic("this is a scan")
+}
+
+// How many tiles each booking of a flat scan gets, if exactly `room` of them fit in one.
+fn counts(rows: Int, columns: Int, room: Int) -> List<Int> {
+  exposure_ms = 60_010 / room - 60
+  booked(sample_instrument(), exposure_ms, flat(rows, columns)).map(it => it.1)
 }
 
 test "a move takes as long as its slowest axis, rounded up to a millisecond" {
@@ -22,6 +44,45 @@ test "each booking takes as many tiles as fit, and exactly full fits" {
   expect booked(a, 29_901) == List.filled_by(6, i => (i, 1, 89_951, 2))
   expect booked(a, 59_950) == List.filled_by(6, i => (i, 1, 120_000, 2))
   expect booked(a, 59_951) fails TooLong.for_one_booking
+}
+
+test "a booking gives back its part of a row, and is timed without it" {
+  a = sample_instrument()
+  expect booked(a, 10_000) == [(0, 3, 90_350, 2), (3, 3, 90_350, 2)]
+  expect booked(a, 14_000) == [(0, 3, 102_350, 2), (3, 3, 102_350, 2)]
+
+  // These take five minutes in all, where ten tiles and then two would take four.
+  no_setup = Instrument { ..a, setup_minutes: 0, max_slots: 3 }
+  expect booked(no_setup, 17_000, flat(rows: 3, columns: 4))
+    == [(0, 8, 136_470, 3), (8, 4, 68_230, 2)]
+}
+
+test "a booking that stops at a row's end gives nothing back" {
+  a = sample_instrument()
+  expect booked(a, 15_000) == [(0, 3, 105_350, 2), (3, 3, 105_350, 2)]
+  expect booked(a, 15_000, flat(rows: 5, columns: 1)) == [(0, 3, 105_170, 2), (3, 2, 90_110, 2)]
+}
+
+test "in a row that's longer than a booking, only one that holds the row's end gives back" {
+  expect booked(sample_instrument(), 15_000, flat(rows: 2, columns: 5))
+    == [(0, 3, 105_170, 2), (3, 2, 90_110, 2), (5, 3, 105_170, 2), (8, 2, 90_110, 2)]
+}
+
+test "a booking keeps its part of a row if giving it back would cost a booking" {
+  expect counts(rows: 3, columns: 4, room: 6) == [6, 6]
+  expect booked(sample_instrument(), 29_000)
+    == [(0, 2, 118_200, 2), (2, 2, 118_334, 2), (4, 2, 118_200, 2)]
+
+  // The first can give back, which leaves too little room for the others to.
+  expect counts(rows: 6, columns: 4, room: 7) == [4, 7, 7, 6]
+
+  // The first can't give back three tiles, but the second can give back one.
+  expect counts(rows: 6, columns: 5, room: 8) == [8, 7, 8, 7]
+}
+
+test "giving back never makes a plan too long" {
+  expect counts(rows: 150, columns: 2, room: 3) == List.filled(100, 3)
+  expect counts(rows: 151, columns: 2, room: 3) fails TooLong.for_all_bookings
 }
 
 test "a booking's minutes are whole slots, and only as many as it needs" {

@@ -1187,16 +1187,34 @@ test "a whole slide takes two bookings, whose tiles together are the plan's" wit
     (b, ann) = (add_instrument(log_in("manager"), slide_scanner), add_user("ann"))
     plan = "/plans/{save_plan(ann, scan: slide_scan).text_at("id")}"
     expect get_bookings(ann, plan, b, 1200).body
-      == `{"bookings":[{"first":0,"count":10375,"duration_ms":14398720,"minutes":240},`
-        + `{"first":10375,"count":5906,"duration_ms":8454950,"minutes":150}],"total_minutes":390}`
+      == `{"bookings":[{"first":0,"count":10251,"duration_ms":14233800,"minutes":240},`
+        + `{"first":10251,"count":6030,"duration_ms":8619870,"minutes":150}],"total_minutes":390}`
 
-    first = ann.get("{plan}/tiles?first=0&count=10375")
-    second = ann.get("{plan}/tiles?first=10375&count=5906")
+    first = ann.get("{plan}/tiles?first=0&count=10251")
+    second = ann.get("{plan}/tiles?first=10251&count=6030")
     expect second.int_at("rows") == 81 and second.int_at("columns") == 201
     expect second.json_at("tiles.0")
-      == `{"row":51,"column":76,"x":32811.5200,"y":25294.7200,"z":3000.7386}`
+      == `{"row":51,"column":200,"x":69952.0000,"y":25294.7200,"z":3008.1667}`
     expect (first.json_at("tiles") + second.json_at("tiles")).replace("][", ",")
       == ann.get("{plan}/tiles").json_at("tiles")
+  })
+}
+
+test "a slide's bookings end at the ends of rows, unless that would cost a booking" with scenarios {
+  with_server(() => {
+    (b, ann) = (add_instrument(log_in("manager"), slide_scanner), add_user("ann"))
+    plan = "/plans/{save_plan(ann, scan: slide_scan).text_at("id")}"
+    expect get_bookings(ann, plan, b, 2000).body
+      == `{"bookings":[{"first":0,"count":6432,"duration_ms":14300130,"minutes":240},`
+        + `{"first":6432,"count":6432,"duration_ms":14300130,"minutes":240},`
+        + `{"first":12864,"count":3417,"duration_ms":7878180,"minutes":135}],"total_minutes":615}`
+    second = ann.get("{plan}/tiles?first=6432&count=6432")
+    expect second.int_at("tiles.0.row") == 32 and second.int_at("tiles.0.column") == 0
+
+    // There's room for 40 of the 81 rows, and 125 tiles of the next.
+    expect get_bookings(ann, plan, b, 1560).body
+      == `{"bookings":[{"first":0,"count":8165,"duration_ms":14398820,"minutes":240},`
+        + `{"first":8165,"count":8116,"duration_ms":14316010,"minutes":240}],"total_minutes":480}`
   })
 }
 

@@ -62,9 +62,10 @@ def check_bookings(plan, token):
         duration = 86_400_000 + count * 3_660_000 + (count - 1) * 1000
         return {"first": first, "count": count, "duration_ms": duration, "minutes": days * 1440}
 
-    bookings = [booking(23_576 * i, 23_576, 1000) for i in range(10)]
-    bookings.append(booking(235_760, 14_240, 605))
-    assert replies == [{"bookings": bookings, "total_minutes": 10_605 * 1440}] * 4, replies[0]
+    # There's room for 23,576 tiles, which is 47 rows and part of another.
+    bookings = [booking(47 * SIDE * i, 47 * SIDE, 997) for i in range(10)]
+    bookings.append(booking(470 * SIDE, 30 * SIDE, 637))
+    assert replies == [{"bookings": bookings, "total_minutes": 10_607 * 1440}] * 4, replies[0]
 
 
 server = start()

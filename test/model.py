@@ -12,12 +12,13 @@ import re
 import urllib.error
 from collections import Counter
 from fractions import Fraction
+from functools import cache
 
 from built_server import MANAGER, call, logged, start
 
 METRE = 10**9
 rng, booking_rng = random.Random(1), random.Random(2)
-booking_outcomes = Counter()
+booking_outcomes, part_rows = Counter(), Counter()
 
 
 def centres(low, length, field, overlap):
@@ -103,14 +104,32 @@ def model_bookings(tiles, instrument, exposure):
         minutes = math.ceil(Fraction(ms, slot * 60_000)) * slot
         return {"first": first, "count": end - first, "duration_ms": ms, "minutes": minutes}
 
+    @cache
+    def ends_that_fit(first):
+        longest = instrument["max_slots"] * slot
+        ends = range(first + 1, len(tiles) + 1)
+        return [end for end in ends if booking(first, end)["minutes"] <= longest]
+
+    @cache
+    def fewest_from(first):
+        return 0 if first == len(tiles) else 1 + min(map(fewest_from, ends_that_fit(first)))
+
+    def ends_a_row(tile):
+        return tile["column"] == (0 if tile["row"] % 2 else max(it["column"] for it in tiles))
+
+    if not ends_that_fit(0):
+        return None
+
     bookings, first = [], 0
     while first < len(tiles):
-        choices = [booking(first, end) for end in range(first + 1, len(tiles) + 1)]
-        fitting = [it for it in choices if it["minutes"] <= instrument["max_slots"] * slot]
-        if not fitting:
-            return None
-        bookings.append(fitting[-1])
-        first += fitting[-1]["count"]
+        end = ends_that_fit(first)[-1]
+        row_ends = [at + 1 for at in range(first, end) if ends_a_row(tiles[at])]
+        if row_ends and row_ends[-1] < end:
+            is_free = len(bookings) + 1 + fewest_from(row_ends[-1]) == fewest_from(0)
+            part_rows["given back" if is_free else "kept"] += 1
+            end = row_ends[-1] if is_free else end
+        bookings.append(booking(first, end))
+        first = end
     return bookings
 
 
@@ -220,3 +239,4 @@ for margin in [0, 1, 12_345]:
     outcomes = try_scans(200, margin)
     assert min(outcomes["planned"], outcomes["focus_beyond_margin"]) > 20, outcomes
 assert len(booking_outcomes) == 6 and min(booking_outcomes.values()) > 20, booking_outcomes
+assert min(part_rows["given back"], part_rows["kept"]) > 20, part_rows
