@@ -122,14 +122,39 @@ fn next_tile_ms(instrument: Instrument, exposure_ms: ExposureMs, from: Tile, to:
 // Fills bookings from the last tile backwards. Item n is the earliest place from which n bookings
 // can finish the plan, and the list ends with the first that's 0.
 fn earliest_starts(tiles: [Tile], instrument: Instrument, exposure_ms: ExposureMs) -> List<Int> {
+  proved require travel.can_reach(instrument, tiles)
+  claim never panics
+
+  spec job = Job { tiles, instrument, exposure_ms }
+  claim if succeeds {
+    job.is_filled_backwards(result) and result.size <= 101 and result[result.size - 1] == 0
+  }
+
+  claim if fails {
+    every other: List<Booking> {
+      if job.is_done_by(other) { other.size > 100 }
+    }
+  }
+
   var starts: List<Int> = [tiles.size], first = tiles.size
   while first > 0 {
+    invariant job.is_filled_backwards(starts) and starts.size <= 101
+    invariant first == starts[starts.size - 1] and 0 <= first <= tiles.size
+    decreases first
+
+    proof one_tile_has_to_fit(job, first - 1)
+    proof no_fewer_would_do(job, starts)
     var duration_ms = first_tile_ms(instrument, exposure_ms)
     if duration_ms > longest_ms(instrument) { fail TooLong.for_one_booking }
     if starts.size > max_bookings { fail TooLong.for_all_bookings }
 
+    spec end = first
     first -= 1
     while first > 0 {
+      invariant 0 <= first < end and duration_ms == job.time_for(first, end)
+      invariant 1 <= duration_ms <= longest_ms(instrument)
+
+      proof one_more_in_front(job, first, end)
       duration_ms += next_tile_ms(instrument, exposure_ms, tiles[first - 1], tiles[first])
       if duration_ms > longest_ms(instrument) { break }
       first -= 1
@@ -155,17 +180,42 @@ fn fill(
   first: Int,
   must_reach: Int,
 ) -> Booking {
-  require 0 <= first < must_reach <= tiles.size
+  proved require 0 <= first < must_reach <= tiles.size
 
+  spec job = Job { tiles, instrument, exposure_ms }
+  proved require job.fits(first, must_reach) and travel.can_reach(instrument, tiles)
+  claim never panics
+  claim result.first == first and must_reach <= first + result.count <= tiles.size
+  claim job.fits(first, first + result.count) and job.is_full(result) and job.is_timed(result)
+  claim job.is_row_end(first + result.count)
+    or every end in must_reach..first + result.count { not job.is_row_end(end) }
+
+  proof fewer_take_less(job, first, first, first + 1, must_reach)
   var duration_ms = first_tile_ms(instrument, exposure_ms), end = first + 1
   var to_row_end: Booking? = none
   while end < tiles.size {
+    invariant duration_ms == job.time_for(first, end) and 1 <= duration_ms <= longest_ms(instrument)
+    invariant first < end <= tiles.size
+    invariant if to_row_end is some(it) {
+      it.first == first
+        and must_reach <= first + it.count <= end
+        and job.is_row_end(first + it.count)
+        and job.fits(first, first + it.count)
+        and job.is_timed(it)
+        and every later in first + it.count + 1..end { not job.is_row_end(later) }
+    } else {
+      every later in must_reach..end { not job.is_row_end(later) }
+    }
+
     if end >= must_reach and tiles[end - 1].row != tiles[end].row {
       to_row_end = in_whole_slots(instrument, first, end, duration_ms)
     }
 
     with_next = duration_ms + next_tile_ms(instrument, exposure_ms, tiles[end - 1], tiles[end])
-    if with_next > longest_ms(instrument) { return to_row_end else break }
+    if with_next > longest_ms(instrument) {
+      proof no_more_fit(job, first, end + 1)
+      return to_row_end else in_whole_slots(instrument, first, end, duration_ms)
+    }
 
     duration_ms = with_next
     end += 1
@@ -226,10 +276,20 @@ pub fn book(tiles: [Tile], instrument: Instrument, exposure_ms: ExposureMs) -> L
   starts = earliest_starts(tiles, instrument, exposure_ms)
   var bookings = List<Booking>(), done = 0
   for left in reverse 0..starts.size - 1 {
+    invariant job.is_begun_by(bookings) and done == end_of(bookings, bookings.size)
+    invariant bookings.size + left == starts.size - 1
+    invariant starts[left] <= done <= tiles.size and (left == 0 or done < starts[left - 1])
+    invariant every it in bookings { job.is_full(it) and job.is_timed(it) }
+    invariant job.gives_back_where_it_can(starts, bookings)
+
+    proof fewer_take_less(job, starts[left + 1], done, starts[left], starts[left])
     booking = fill(tiles, instrument, exposure_ms, done, must_reach: starts[left])
+    proof falls_short(job, starts, left, done, done + booking.count)
     bookings.push(booking)
     done += booking.count
   }
 
+  proof no_fewer_would_do(job, starts)
+  proof giving_back_would_cost(job, starts, bookings)
   bookings
 }
