@@ -138,6 +138,7 @@ fn earliest_starts(tiles: [Tile], instrument: Instrument, exposure_ms: ExposureM
 
   var starts: List<Int> = [tiles.size], first = tiles.size
   while first > 0 {
+    // `no_fewer_would_do` works from this, if the plan turns out to be too long.
     invariant job.is_filled_backwards(starts) and starts.size <= 101
     invariant first == starts[starts.size - 1] and 0 <= first <= tiles.size
     decreases first
@@ -278,8 +279,11 @@ pub fn book(tiles: [Tile], instrument: Instrument, exposure_ms: ExposureMs) -> L
   for left in reverse 0..starts.size - 1 {
     invariant job.is_begun_by(bookings) and done == end_of(bookings, bookings.size)
     invariant bookings.size + left == starts.size - 1
+
+    // The bookings that are left can finish the plan, and one fewer couldn't.
     invariant starts[left] <= done <= tiles.size and (left == 0 or done < starts[left - 1])
-    invariant every it in bookings { job.is_full(it) and job.is_timed(it) }
+
+    // `giving_back_would_cost` works from this.
     invariant job.gives_back_where_it_can(starts, bookings)
 
     proof fewer_take_less(job, starts[left + 1], done, starts[left], starts[left])

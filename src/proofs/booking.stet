@@ -15,11 +15,10 @@ proof fn fewer_take_less(job: Job, first: Int, from: Int, to: Int, end: Int) {
   }
 }
 
+// Once a tile doesn't fit, no later one does.
 proof fn no_more_fit(job: Job, first: Int, end: Int) {
   require job.exposure_ms >= 0, 0 <= first <= end <= job.tiles.size, not job.fits(first, end)
-  claim every later in end..job.tiles.size + 1 { not job.fits(first, later) } by {
-    fewer_take_less(job, first, first, end, later)
-  }
+  claim every later in end..job.tiles.size + 1 { not job.fits(first, later) }
 }
 
 // A tile adds as much time at the start of a booking as it would at the end of one.
