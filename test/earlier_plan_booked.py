@@ -63,5 +63,9 @@ with serving(SUCCESSOR) as (second, ann):
     assert ask("/instruments", ann)["instruments"] == [added]
     booked = ask(f"{plan}/bookings?instrument={added['id']}&exposure_ms=1000", ann)
     assert booked["bookings"] == [{"first": 0, "count": 6, "duration_ms": 66934, "minutes": 2}]
+    split = ask(f"{plan}/bookings?instrument={added['id']}&exposure_ms=10000", ann)
+    assert split["bookings"] == [
+        {"first": first, "count": 3, "duration_ms": 90350, "minutes": 2} for first in (0, 3)
+    ]
     renamed = ask(f"/instruments/{added['id']}", second["token"], A | {"name": "B"}, "PUT")
     assert renamed == added | {"name": "B"}
