@@ -106,6 +106,20 @@ tile's x, y or z is outside the limits, and otherwise 422 `too_long` if it needs
 or one tile doesn't fit in a booking. Asking reserves and saves nothing, and uses the instrument as
 it is now, so ask again if the manager changes it.
 
+### Where a booking ends
+
+A booking ends at the end of a row where it can, so that the seam in the stitched image is straight.
+Each takes as many tiles as fit, and if that leaves it partway along a row, it gives that part of
+the row to the next booking. With an exposure of 10000, Ann's first booking has room for five tiles,
+and takes the three of her first row. Its times are for just the tiles that it ends up with, so the
+total may be more minutes than another split would take.
+
+A booking stops partway along a row in just two cases:
+- It holds no row's end, because the row is longer than a booking.
+- Giving back would cost an extra booking, since you always get the fewest that will do. With an
+  exposure of 29000, Ann gets three bookings of two tiles, where stopping at the first row's end
+  would take four. Bookings decide in order, so an earlier one may give back and a later one not.
+
 ## Hand over to a new manager
 
 A manager can remove any manager who was added before them, but not themselves or a later one.
@@ -144,7 +158,9 @@ out running out of memory or time, or out of stack in the library for big number
 
 **Proved,** of bookings, for any tiles, instrument and exposure:
 - There are none if a tile is beyond the limits of travel. Just those plans are refused for travel.
-- They image every tile exactly once, in order, and each takes as many tiles as fit.
+- They image every tile exactly once, in order.
+- Each stops at the last row's end that fits, or else takes as many tiles as fit. It stops partway
+  along a row only if it holds no row's end, or if stopping at one would take more bookings.
 - Each gives its exact duration and the fewest whole slots that hold it, and is no longer than the
   instrument allows.
 - No fewer bookings would image the tiles in that order. There are at most 100, and a plan is
