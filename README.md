@@ -141,7 +141,7 @@ new one can remove any of them.
 **Proved,** of the planner, for every scan within the limits above:
 - A scan gets its tiles unless it needs over 250,000, its focus points are all in one line, or a
   tile's focus height is beyond a metre. It's refused for the first of those that's true.
-- Every point of the region lies inside a tile, and the stage is never sent outside the region.
+- Every point of the region lies inside a tile, and no tile's centre is outside the region.
 - Adjacent tiles overlap by exactly the amount asked for.
 - The order is serpentine, row by row from the lowest x and y, and rows and columns count from
   there. Each tile is one grid step, along one axis, from the one before.
@@ -157,8 +157,9 @@ unless it changes the claims too. The planner is also proved to finish without a
 out running out of memory or time, or out of stack in the library for big numbers.
 
 **Proved,** of bookings, for any tiles, instrument and exposure:
-- There are none if a tile is beyond the limits of travel. Just those plans are refused for travel.
-- They image every tile exactly once, in order.
+- A plan is refused for travel if a tile's centre or focus height is beyond the instrument's limits,
+  and only then.
+- Its bookings image every tile exactly once, in order.
 - Each stops at the last row's end that fits, or else takes as many tiles as fit. It stops partway
   along a row only if it holds no row's end, or if stopping at one would take more bookings.
 - Each gives its exact duration and the fewest whole slots that hold it, and is no longer than the
@@ -168,43 +169,46 @@ out running out of memory or time, or out of stack in the library for big number
 - Working them out from the tiles finishes without a panic.
 
 **Proved,** of the server:
-- A route saves a plan only if it can be run, and `POST /plans` saves the name and scan that it was
-  given. The JSON that's made for a run reads back as the planner's tiles, or as just the stretch
-  that was asked for. A stretch is refused if half of it is missing or it runs past the last tile.
-- The JSON that's made for a plan's bookings reads back as the bookings of the planner's tiles, and
-  the total of their minutes.
-- No route adds, replaces or removes an instrument for anyone but a manager.
-- A route saves a plan only if every tile's focus height is within the margin of the measured
-  heights, and the margin's check refuses no other scan. Reading the margin from `FOCUS_MARGIN` is
-  only tested.
+- A plan is saved only if it can be run. `POST /plans` never changes the name or scan that was sent.
+- No plan is saved with a tile whose focus height is more than the margin below the lowest measured
+  height, or above the highest. The margin's check refuses no other scan. A height can still be far
+  from every measured one, if those are far apart.
+- The JSON for a plan's tiles has exactly the planner's tiles, or just the stretch that was asked
+  for. A stretch is refused if it has only one of `first` and `count`, or runs past the last tile.
+- The JSON for a plan's bookings has exactly the bookings of those tiles, and their total minutes.
+- Only a manager can add, replace or remove an instrument.
 - No route edits a saved plan in place, or makes a plan for someone else. None changes another
   user's plans, though removing a user has theirs deleted afterwards.
-- A saved plan can be opened only for its owner. Other users' plans make no difference to what
-  looking one up by its id gives, even if that's a refusal. This says nothing of timing.
+- The server can open a saved plan only for its owner. Looking up a plan by its id gives the same
+  answer, or the same refusal, whatever plans other users have. This says nothing of timing.
 
 These trust the server library, including its store, and that sign-in is right about who is asking.
+They could seem to cover the following, which are only tested:
+- That a good plan is accepted and stored. The proofs would allow a route to refuse or drop it.
+- Who counts as a manager. The proofs would allow an invited user to count as one.
+- That a plan, once opened for its owner, is sent to nobody else.
 
 **Checked when it's built:** the code calls none of the account library's ways to add a user or set
 a password, except the manager's invitation, the mailed code and the manager's own account at
 startup. That those work as they should is only tested. Nor can the code take the library's right to
 act as any user.
 
-**Checked on every change:** nobody has more than 10,000 plans. So are the rules above about who may
-change a plan or an instrument.
+**Checked on every change to the data:** the limit of 10,000 plans for each user, and the rules
+above about who may change a plan or an instrument.
 
 **Only tested:**
 - Reading a scan, an instrument or a query from a request, the JSON's field names, a refusal's
   status and code, and that each route passes on the right plan and instrument, and sends the reply
   that was made for it. test/model.py compares the replies for 1,600 random scans, at four margins,
   with exact arithmetic, and books each that's saved on a random instrument.
+- Reading the margin from `FOCUS_MARGIN`.
 - What a refusal says, such as the axis that's beyond travel and its ranges, and that the margin's
   comes only when no other does.
 - That a saved plan gives the same replies after the margin or an instrument has changed.
 - That an instrument is saved as it was sent, is listed in order, and outlasts restarts and the
   manager who added it.
-- That a manager can be removed only by a later one. The role that's worked out for a new manager is
-  proved to be above all those that it's given, and the account library does the rest.
-  test/earlier_managers.py tries it on data that an earlier build saved.
+- That a manager can be removed only by a later one. test/earlier_managers.py tries it on data that
+  an earlier build saved.
 - That the list has just your own plans, in order, and that no route gives away that someone else
   has one.
 - That plans survive crashes and disk faults, and are deleted with their user.
