@@ -55,3 +55,67 @@ These break no rule in SPEC.md, README.md or NOTES.md, but could hurt a user. Th
 8. **Behind a proxy, without `STET_BEHIND_PROXY`, a stranger can stop everyone's resets.** After 60
    requests to `POST /password/forgot`, a user with another `X-Forwarded-For` gets 429. README.md
    says to set it. Is it set where the server runs?
+
+## 2027-01-07, a second review, of 931e19f
+
+**One bug found.** It's rare, since it takes a manager whose address has a letter that isn't ASCII.
+
+### Bug: a removed manager comes back if their accented address is spelled another way
+**Input.** Use one data folder and one `MANAGER_PASSWORD` throughout.
+1. Start with `MANAGER_EMAIL=josé@example.com`.
+2. Restart with `MANAGER_EMAIL=second@example.com`. That manager removes José, and gets 204.
+3. Restart with `MANAGER_EMAIL=JOSÉ@example.com`.
+
+**Right answer.** Nobody is added, and the log has a warning. README.md says that "naming a manager
+who was removed doesn't bring them back", and that a manager's account is created "once for each
+address". The server itself takes these for one address: without step 2, step 3 adds no account.
+
+**What it did.** With no warning, it made José a manager again, and now the latest one. He logged in
+as `josé@example.com`. The second manager got 403 for removing him, and he removed her, with 204.
+
+It also happens with spellings that look identical: `é` as U+00E9 in one of steps 1 and 3, and as
+`e` and U+0301 in the other, or the two forms of `ü` in `dan@müller.de`. He stays out if step 3 has
+exactly the bytes of step 1, and so does `old@example.com` when named as `OLD@Example.COM`.
+
+### What else was tried
+These were tried on the built server, and showed nothing wrong:
+- 4,500 random scans against a separate exact model, from nanometres wide to a metre from the
+  origin, with repeated points, at three margins. That included every number in the margin's and the
+  travel's refusals, and sending each saved scan again with its points shuffled.
+- Requests that were half sent when their user or manager was removed, or their password was reset.
+  One idempotency key across users and bodies, and after a deletion. Another user's paging cursor.
+- Handovers with a weak or missing password, among 12,000 users, and on an earlier build's data.
+- 10,000 plans of 200 points each, and removing their user just before a kill. A store that ran out
+  of room (by a limit on file size) and then had room again.
+- The largest plan, downloaded over 94 s, and with as little as 128 MB for 32 readers at once or 24
+  stalled ones.
+- A relay with a wrong login, an untrusted certificate or no TLS, or that hangs up after taking a
+  mail. Removing people whose mail was still waiting.
+- README.md's proxy settings, with a forged `X-Forwarded-For`, and whether a reset request's timing
+  gives away who's a user.
+
+### For the owner to decide
+These add to the first review's eight, and break no rule. The worst is first.
+
+9. **Asking again partway through a plan can skip tiles.** README.md says to ask again if the
+   manager changes the instrument, but the answer is always for the whole plan. On B with an
+   exposure of 1200, the slide's first booking has 10251 tiles. If that's been run, and `settle_ms`
+   then goes from 100 to 50, the second booking now begins at 10653. Whoever runs it misses 402
+   tiles, two whole rows. `first` and `count` are ignored on that route. Should it take a first tile?
+10. **Starting in another folder looks like losing everything.** `DATA` defaults to the relative
+    path `data`. If that has no store, the server makes an empty one, adds the manager and reports
+    that it's healthy. Only its log warns. With `DATA_THERE=1` it refuses to start, but README.md
+    mentions neither that nor backups. Is it set, and is the data backed up?
+11. **An overlap that was meant as a fraction is accepted.** The slide with an overlap of 0.1, meant
+    as 10%, is saved with 73 rows of 181 tiles that share 0.1 µm, which is too little to stitch by.
+    You've settled that it's a length. Should a tiny one that isn't zero be refused?
+12. **A stranger can keep ending someone's code.** Ten minutes after an invitation or a reset was
+    mailed, anyone's `POST /password/forgot` replaces it, and the first code gets 403 with just
+    `bad_code`. NOTES.md allows this, but the mails promise seven days or an hour. Should they say
+    that only the newest works?
+13. **An address that isn't ASCII before its `@` needs a relay that offers SMTPUTF8.** Without one,
+    adding `josé@example.com` gets 201, and the mail is given up at the first try. As in 7, the
+    manager can't see that. Does the facility's relay offer it?
+14. **Changing `MANAGER_PASSWORD` changes nothing.** After a restart the old password still works,
+    and the log says nothing, so someone who does that after a leak isn't safe. The way to change it
+    is a mailed code. Should README.md say so?
