@@ -1,12 +1,5 @@
 # Notes
 
-## Open questions
-- Is a straight seam worth an extra booking? The ticket "End a booking at the end of a row" has a
-  booking always give back its part of a row, but that can break rule 10, which the ticket doesn't
-  name. Three rows of four, with room for six tiles, would take three bookings where two would do,
-  and a plan that 100 bookings can image could be refused as `too_long`. Until the owner says
-  otherwise, rule 10 wins: a booking keeps its part of a row if giving it back would cost a booking.
-
 ## Rules that must always hold
 1. No part of my region is missed: every point of it lies inside at least one tile.
 2. Adjacent tiles overlap by at least the amount that I asked for.
