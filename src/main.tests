@@ -1218,6 +1218,66 @@ test "a slide's bookings end at the ends of rows, unless that would cost a booki
   })
 }
 
+// The plane through the slide's four points is at 3003 here.
+fn slide_with_fifth_point(z: Str) -> Text {
+  slide_scan.replace("}]}", "},\{\"x\":40000,\"y\":22000,\"z\":{z}}]}")
+}
+
+fn expect_disagreement(reply: Reply, point: Int, distance: Str, limit: Str) {
+  expect is_refused(reply, "focus_points_disagree")
+  expect reply.text_at("message")
+    == "scan.focus_points[{point}] is {distance} µm from the fitted plane, and the limit is"
+      + " {limit} µm. Check every point, since the wrong one may be another."
+}
+
+test "a scan with a mistyped height is refused, and exactly the limit is accepted" with scenarios {
+  with_server(() => {
+    ann = add_user("ann")
+    for (z, distance) in [("8003", "4000"), ("3128.001", "100.0008"), ("2877.999", "100.0008")] {
+      expect_disagreement(save_plan(ann, scan: slide_with_fifth_point(z)), 4, distance, "100")
+    }
+
+    // All four are equally far from the plane, and the tiles are beyond the margin too.
+    expect_disagreement(save_plan(ann, scan: slide_scan.replace("3006", "8006")), 0, "1250", "100")
+    expect stored_rows("plans").is_empty()
+
+    for z in ["3003", "3128", "2878"] {
+      expect save_plan(ann, scan: slide_with_fifth_point(z)).status() == 201
+    }
+
+    three_points = slide_scan.replace(`,{"x":70000,"y":34000,"z":3006}`, "")
+    expect save_plan(ann, scan: three_points.replace("3012", "8012")).status() == 201
+  })
+}
+
+test "a wider margin raises the limit on focus points, and a saved plan outlasts it"
+    with scenarios {
+  with_server(() => {
+    (b, ann) = (add_instrument(log_in("manager"), slide_scanner), add_user("ann"))
+    start(["FOCUS_MARGIN=0"])
+    expect save_plan(ann, scan: slide_with_fifth_point("3128")).status() == 201
+    refused = save_plan(ann, scan: slide_with_fifth_point("3128.001"))
+    expect_disagreement(refused, 4, "100.0008", "100")
+
+    mistyped = slide_with_fifth_point("8003")
+    start(["FOCUS_MARGIN=3999.999"])
+    expect_disagreement(save_plan(ann, scan: mistyped), 4, "4000", "3999.999")
+
+    start(["FOCUS_MARGIN=4000"])
+    saved = save_plan(ann, scan: mistyped)
+    expect saved.json_at("lowest_z") == "3994.0144" and saved.json_at("highest_z") == "4011.9856"
+    plan = "/plans/{saved.text_at("id")}"
+    paths = [plan, "{plan}/tiles", "{plan}/bookings?instrument={b}&exposure_ms=1200"]
+    replies = paths.map(path => ann.get(path))
+
+    start(["FOCUS_MARGIN=100"])
+    expect_disagreement(save_plan(ann, scan: mistyped), 4, "4000", "100")
+    for i, path in paths {
+      expect replies[i].status() == 200 and ann.get(path).body == replies[i].body
+    }
+  })
+}
+
 test "bookings that are asked for while the instrument changes come from one version of it"
     with scenarios {
   with_server(() => {
