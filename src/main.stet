@@ -6,7 +6,8 @@
 // - A scan has a gap, too little overlap, a jump or a wrong focus height. The claims on
 //   `planner.run` rule those out.
 // - A plan is saved that can't be run. A claim below rules that out, with those on `planner.run`.
-// - A plan is saved with a focus height beyond the margin. Another claim below rules that out.
+// - A plan is saved with a focus height beyond the margin, or a focus point far from its plane. Two
+//   more claims below rule those out.
 // - A later build gives a saved plan other tiles. The claims on `planner.run` allow just one
 //   answer, and test/earlier_build.py compares it with the first build's.
 // - Bookings miss or repeat a tile, overrun, are more than are needed, or send an instrument beyond
@@ -38,6 +39,7 @@ import server/saved_state
 import ./access
 import ./account_mail
 import ./accounts
+import ./agreement
 import ./bookings
 import ./instruments
 import ./margin
@@ -60,6 +62,11 @@ claim before private_rows.Private<SavedPlan>.new(_, saved) { planner.can_be_plan
 // Its focus heights are within the facility's margin of the measured ones.
 claim before private_rows.Private<SavedPlan>.new(_, saved) {
   any margin.current() returned given { margin.is_kept(saved.scan, given) }
+}
+
+// None of its focus points is beyond the limit from the fitted plane.
+claim before private_rows.Private<SavedPlan>.new(_, saved) {
+  any margin.current() returned given { agreement.is_kept(saved.scan.focus_points, given) }
 }
 
 fn add_routes(edit router: http.Router<Text>, sender: smtp.Address) {

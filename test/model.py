@@ -59,6 +59,11 @@ def model(xs, ys, points):
     return tiles
 
 
+def distances_from_plane(points):
+    a, b, c = best_plane(points)
+    return [Fraction(abs(z - round(a * x + b * y + c, 1)), 1000) for x, y, z in points]
+
+
 def allowed_heights(points, margin):
     measured = [z for _, _, z in points]
     return Fraction(min(measured) - margin, 1000), Fraction(max(measured) + margin, 1000)
@@ -203,6 +208,14 @@ def try_one_scan(token, margin):
         refusal_message(token, scan, tiles)
         return tiles
 
+    distances, limit = distances_from_plane(points), max(Fraction(margin, 1000), 100)
+    if max(distances) > limit:
+        assert count > 3, scan
+        message = refusal_message(token, scan, "focus_points_disagree")
+        furthest = distances.index(max(distances))
+        assert numbers_in(message) == [furthest, max(distances), limit], (scan, message)
+        return "focus_points_disagree"
+
     heights = [tile["z"] for tile in tiles]
     low, high = allowed_heights(points, margin)
     if not all(low <= z <= high for z in heights):
@@ -234,9 +247,10 @@ def try_scans(count, margin):
 
 
 outcomes = try_scans(1000, METRE)
-assert len(outcomes) == 4 and outcomes["planned"] > 800, outcomes
+assert len(outcomes) == 5 and outcomes["planned"] > 800, outcomes
 for margin in [0, 1, 12_345]:
     outcomes = try_scans(200, margin)
     assert min(outcomes["planned"], outcomes["focus_beyond_margin"]) > 20, outcomes
+    assert outcomes["focus_points_disagree"] > 20, outcomes
 assert len(booking_outcomes) == 6 and min(booking_outcomes.values()) > 20, booking_outcomes
 assert min(part_rows["given back"], part_rows["kept"]) > 20, part_rows
