@@ -16,6 +16,8 @@
     longest booking allowed, and no fewer bookings would do.
 11. I'm never given bookings that send the instrument beyond its limits of travel.
 12. Only a manager can change instruments, and that never changes a saved plan's summary or tiles.
+13. No plan is saved with a focus point that's beyond the limit from the fitted plane, and no other
+    scan is refused for that reason.
 
 ## Other rules
 - Tiles overlap by exactly the amount asked for, and what's left over hangs out equally on both
@@ -30,8 +32,8 @@
 - A scan that's malformed or out of range gets 400. One that can't be planned gets 422, with
   `too_many_tiles`, `focus_points_in_line` or `focus_out_of_range`, whichever applies first. Neither
   is saved.
-- A scan gets 422 with `focus_beyond_margin` only if nothing else refuses it, including the limit of
-  10,000 plans, which gets 409.
+- After those comes the limit of 10,000 plans, which gets 409, then 422 `focus_points_disagree`, and
+  last 422 `focus_beyond_margin`.
 - A `FOCUS_MARGIN` that isn't allowed, even an empty one, stops the server before its data is
   touched.
 - A rerun needs no fresh focus points. For a sample that was remounted, the user sends the saved scan

@@ -48,10 +48,21 @@ takes 3 to 200 focus points, which can't all be in one line, and has at most 250
 Measure focus points near the region's corners. Points that are bunched together or nearly in a line
 can give heights that are millimetres off. So a scan gets 422 `focus_beyond_margin` if any tile's
 height is more than the margin below the lowest measured `z` or above the highest. Heights are never
-adjusted to fit. Still check a plan before you run it, starting with its `lowest_z` and `highest_z`:
-- The margin can't catch a height that was measured or typed wrongly.
-- It's checked only when a plan is saved. A plan that's already saved gives the same replies
-  whatever the margin is now, even if it was saved before there was one.
+adjusted to fit.
+
+One mistyped height would move every tile. So a scan gets 422 `focus_points_disagree`, ahead of the
+margin's refusal, if any point's `z` is more than the limit from the fitted plane's height there,
+rounded like a tile's. The limit is the margin or 100 µm, whichever is greater, and exactly the
+limit is accepted. The message gives the furthest point (the first, if tied, counting from 0), its
+distance and the limit. That point needn't be the wrong one, so check them all.
+
+Still check a plan before you run it, starting with its `lowest_z` and `highest_z`:
+- Three points always pass the check on their distance, however wrong one is, since the plane goes
+  through all three. Measure four or more.
+- Smaller slips can pass too, even some that are over the limit, because a wrong point pulls the
+  plane towards itself. With a point at each of four corners, a slip of four times the limit passes.
+- Both checks are made only when a plan is saved. A plan that's already saved gives the same replies
+  whatever the margin is now, even if it was saved before they were made.
 - Saving a plan needs no instrument, and checks no travel. Nor does listing its tiles. A region that
   starts at a metre and is a metre wide has tiles nearly two metres out. Only asking for a plan's
   bookings checks it against an instrument.
@@ -173,6 +184,9 @@ out running out of memory or time, or out of stack in the library for big number
 - No plan is saved with a tile whose focus height is more than the margin below the lowest measured
   height, or above the highest. The margin's check refuses no other scan. A height can still be far
   from every measured one, if those are far apart.
+- No plan is saved with a focus point that's beyond the limit from the fitted plane. That check
+  refuses no other scan, and picks the first of the furthest points. That it doesn't panic, and that
+  three points always pass, are only tested.
 - The JSON for a plan's tiles has exactly the planner's tiles, or just the stretch that was asked
   for. A stretch is refused if it has only one of `first` and `count`, or runs past the last tile.
 - The JSON for a plan's bookings has exactly the bookings of those tiles, and their total minutes.
@@ -202,8 +216,8 @@ above about who may change a plan or an instrument.
   that was made for it. test/model.py compares the replies for 1,600 random scans, at four margins,
   with exact arithmetic, and books each that's saved on a random instrument.
 - Reading the margin from `FOCUS_MARGIN`.
-- What a refusal says, such as the axis that's beyond travel and its ranges, and that the margin's
-  comes only when no other does.
+- What a refusal says, such as the axis that's beyond travel and its ranges, and which one comes
+  first when the margin or the focus points' limit is among several that apply.
 - That a saved plan gives the same replies after the margin or an instrument has changed.
 - That an instrument is saved as it was sent, is listed in order, and outlasts restarts and the
   manager who added it.

@@ -163,16 +163,23 @@ pub type Height = Microns where -1_000_000 <= it <= 1_000_000
 
 pub spec fn is_within_a_metre(units: Int) -> Bool { units.abs() <= 10_000_000_000 }
 
-// Returns the nearest height that can be written, or none if it's out of range.
-pub fn Plane.height_at(self, x: Microns, y: Microns) -> Height? {
-  spec height = @equation().height_at(x.units, y.units)
-  claim (result is not none) == is_within_a_metre(height)
-  claim if result is some(z) { z.units == height and @equation().passes(x, y, z) }
+// Returns the nearest height in the units of `Microns`, however far out of range it is.
+pub fn Plane.units_at(self, x: Microns, y: Microns) -> Integer {
+  claim result.value() == @equation().height_at(x.units, y.units)
 
   scaled = @per_x.mul_int(x.units).add(@per_y.mul_int(y.units)).add(@constant)
   nearest = scaled.div_rounded(@divisor, :half_even) else panic("a plane's divisor isn't zero")
 
   // `big` rounds as the claims do. Without this step, they take a long search.
   proof only_one_is_nearest(nearest.value(), scaled.value(), @divisor.value())
-  Height.of(Microns.units(try nearest.to_int()))
+  nearest
+}
+
+// Returns the nearest height that can be written, or none if it's out of range.
+pub fn Plane.height_at(self, x: Microns, y: Microns) -> Height? {
+  spec height = @equation().height_at(x.units, y.units)
+  claim (result is not none) == is_within_a_metre(height)
+  claim if result is some(z) { z.units == height and @equation().passes(x, y, z) }
+
+  Height.of(Microns.units(try @units_at(x, y).to_int()))
 }

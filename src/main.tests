@@ -725,7 +725,9 @@ test "a height is rounded before it's compared with the margin" with scenarios {
 
 test "a height that's beyond a metre is refused for that, and not for the margin" with scenarios {
   with_server(() => {
-    refused = save_plan(add_user("ann"), scan: sloping("0.001", "10"))
+    another_point = each("", `,{"x":0,"y":100,"z":5000}`)  // This one disagrees, too.
+    scan = sloping("0.001", "10").replace("}]}", "}{another_point}]}")
+    refused = save_plan(add_user("ann"), scan: scan)
     expect refused.status() == 422 and refused.text_at("error") == "focus_out_of_range"
   })
 }

@@ -5,6 +5,7 @@ import server/http { Created, Reply, Request, Response, SignedIn }
 import server/private_rows { Private }
 import server/verbs { Verbs }
 import ./access
+import ./agreement { Disagreement }
 import ./focus { Height }
 import ./grid { max_tiles }
 import ./margin
@@ -61,6 +62,15 @@ fn margin_error(beyond: margin.BeyondMargin) -> error.Error {
   )
 }
 
+fn disagreement_error(furthest: Disagreement) -> error.Error {
+  (distance, limit) = (F64(furthest.distance), F64(furthest.limit))
+  error.new(
+    422,
+    "scan.focus_points[{furthest.point}] is {distance} µm from the fitted plane, and the limit is {limit} µm. Check every point, since the wrong one may be another.",
+    code: "focus_points_disagree",
+  )
+}
+
 // Fails with 422 if the scan can't be planned.
 fn describe(id: Str, saved: SavedPlan) -> PlanResponse {
   claim succeeds == planner.can_be_planned(saved.scan)
@@ -114,16 +124,26 @@ fn save(caller: SignedIn<Text>, request: Request, new: NewPlan) -> Response {
     any margin.current() returned given { margin.is_kept(saved.scan, given) }
   }
 
+  claim before Private<SavedPlan>.new(_, saved) {
+    any margin.current() returned given { agreement.is_kept(saved.scan.focus_points, given) }
+  }
+
   database.write(request, caller, (state, tx) => {
     viewer = access.writer_for(tx)
     id = tx.new_id()
     saved = SavedPlan { name: new.name, created_at: tx.now, scan: new.scan }
     described = describe(id, saved)
 
-    // `State.rules` refuses this too, but only afterwards, and it has to come before the margin.
+    // `State.rules` refuses this too, but only afterwards, and it has to come before the checks
+    // below.
     if state.plans.count_under(tx.user_id) >= max_plans { fail error.conflict("{too_many_plans}") }
 
-    margin.check(saved.scan, margin.current()) catch beyond { fail margin_error(beyond) }
+    focus_margin = margin.current()
+    agreement.check(saved.scan.focus_points, focus_margin) catch furthest {
+      fail disagreement_error(furthest)
+    }
+
+    margin.check(saved.scan, focus_margin) catch beyond { fail margin_error(beyond) }
     state.plans.insert(viewer.key(id), Private(tx.user_id, saved))
     Created(described).respond()
   })
