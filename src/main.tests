@@ -1220,6 +1220,102 @@ test "a slide's bookings end at the ends of rows, unless that would cost a booki
   })
 }
 
+fn bookings_from(
+  client: TestClient,
+  plan: Str,
+  instrument: Str,
+  exposure_ms: Int,
+  first: Str,
+) -> Reply {
+  client.get("{plan}/bookings?instrument={instrument}&exposure_ms={exposure_ms}&first={first}")
+}
+
+// Gives each booking as (first, count, duration_ms, minutes).
+fn bookings_in(reply: Reply) -> List<(Int, Int, Int, Int)> {
+  List.filled_by(
+    reply.int_at("bookings.size"),
+    i => (
+      reply.int_at("bookings.{i}.first"),
+      reply.int_at("bookings.{i}.count"),
+      reply.int_at("bookings.{i}.duration_ms"),
+      reply.int_at("bookings.{i}.minutes"),
+    ),
+  )
+}
+
+test "after the instrument has changed, a slide carries on from where it left off" with scenarios {
+  with_server(() => {
+    (manager, ann) = (log_in("manager"), add_user("ann"))
+    b = add_instrument(manager, slide_scanner)
+    plan = "/plans/{save_plan(ann, scan: slide_scan).text_at("id")}"
+    expect get_bookings(ann, plan, b, 1200).int_at("bookings.0.count") == 10_251
+
+    quicker = slide_scanner.replace(`"settle_ms":100`, `"settle_ms":50`)
+    expect manager.put("/instruments/{b}", quicker).status() == 200
+    rest = bookings_from(ann, plan, b, 1200, "10251")
+    expect bookings_in(rest) == [(10_251, 6030, 8_318_370, 150)]
+    expect rest.int_at("total_minutes") == 150
+
+    whole = get_bookings(ann, plan, b, 1200)
+    expect bookings_in(whole) == [(0, 10_653, 14_235_810, 240), (10_653, 5628, 7_803_810, 135)]
+    expect bookings_from(ann, plan, b, 1200, "0").body == whole.body
+  })
+}
+
+test "bookings from partway along a row keep the plan's rows and places" with scenarios {
+  with_server(() => {
+    (a, ann) = (add_instrument(log_in("manager")), add_user("ann"))
+    plan = "/plans/{save_plan(ann).text_at("id")}"
+    expect bookings_in(bookings_from(ann, plan, a, 15_000, "1"))
+      == [(1, 2, 90_200, 2), (3, 3, 105_350, 2)]
+    expect bookings_in(bookings_from(ann, plan, a, 15_000, "5")) == [(5, 1, 75_050, 2)]
+    expect bookings_in(bookings_from(ann, plan, a, 29_000, "2"))
+      == [(2, 2, 118_334, 2), (4, 2, 118_200, 2)]
+  })
+}
+
+test "a bad first gets 400 before the 404s, and one beyond the last tile after them"
+    with scenarios {
+  with_server(() => {
+    (a, ann, bo) = (add_instrument(log_in("manager")), add_user("ann"), add_user("bo"))
+    plan = "/plans/{save_plan(ann).text_at("id")}"
+    for first in ["-1", "1.5", "", "1&first=1"] {
+      for client in [ann, bo] {
+        refused = bookings_from(client, plan, a, 15_000, first)
+        expect refused.status() == 400 and refused.text_at("field") == "first"
+      }
+    }
+
+    for first in ["6", "7", "{Int.max_value()}"] {
+      // This exposure would be refused as too long.
+      refused = bookings_from(ann, plan, a, 59_951, first)
+      expect refused.status() == 400 and refused.text_at("field") == "first"
+
+      unknown = bookings_from(ann, "/plans/unknown", a, 15_000, first)
+      expect unknown.status() == 404
+      expect bookings_from(bo, plan, a, 15_000, first).body == unknown.body
+      expect bookings_from(ann, plan, "unknown", 15_000, first).status() == 404
+    }
+  })
+}
+
+test "only the tiles from first on have to be within travel, and to fit in 100 bookings"
+    with scenarios {
+  with_server(() => {
+    (manager, ann) = (log_in("manager"), add_user("ann"))
+    plan = "/plans/{save_plan(ann).text_at("id")}"
+    short = add_instrument(manager, instrument_json.replace(`"y":{"min":0`, `"y":{"min":100`))
+    expect is_refused(bookings_from(ann, plan, short, 15_000, "2"), "beyond_travel")
+    expect bookings_in(bookings_from(ann, plan, short, 15_000, "3")) == [(3, 3, 105_350, 2)]
+
+    (row, a) =
+      ("/plans/{save_plan(ann, scan: one_row(101)).text_at("id")}", add_instrument(manager))
+    expect is_refused(bookings_from(ann, row, a, 59_950, "0"), "too_long")
+    expect bookings_in(bookings_from(ann, row, a, 59_950, "1"))
+      == List.filled_by(100, i => (i + 1, 1, 120_000, 2))
+  })
+}
+
 // The plane through the slide's four points is at 3003 here.
 fn slide_with_fifth_point(z: Str) -> Text {
   slide_scan.replace("}]}", "},\{\"x\":40000,\"y\":22000,\"z\":{z}}]}")
