@@ -1316,6 +1316,33 @@ test "only the tiles from first on have to be within travel, and to fit in 100 b
   })
 }
 
+type Settling = Int where 0 <= it <= 40_000
+type Settlings = List<Settling> where 1 <= it.size <= 6
+
+test "whoever asks again after each booking images every tile once, however the instrument changes" (
+  settlings: Settlings,
+) with scenarios {
+  with_server(() => {
+    (manager, ann) = (log_in("manager"), add_user("ann"))
+    twelve_tiles = scan_json.replace(`"height":150`, `"height":290`)
+    plan = "/plans/{save_plan(ann, scan: twelve_tiles).text_at("id")}"
+    a = add_instrument(manager)
+
+    var imaged = List<Text>(), done = 0
+    while done < 12 {
+      settle_ms = settlings[imaged.size % settlings.size]
+      changed = instrument_json.replace(`"settle_ms":50`, "\"settle_ms\":{settle_ms}")
+      expect manager.put("/instruments/{a}", changed).status() == 200
+
+      (first, count, _, _) = bookings_in(bookings_from(ann, plan, a, 11_000, "{done}"))[0]
+      imaged.push(ann.get("{plan}/tiles?first={first}&count={count}").json_at("tiles"))
+      done += count
+    }
+
+    expect imaged.join("").replace("][", ",") == ann.get("{plan}/tiles").json_at("tiles")
+  })
+}
+
 // The plane through the slide's four points is at 3003 here.
 fn slide_with_fifth_point(z: Str) -> Text {
   slide_scan.replace("}]}", "},\{\"x\":40000,\"y\":22000,\"z\":{z}}]}")

@@ -3,7 +3,7 @@
 
 The proofs stop at the planner, so this covers the way there and back: the request's fields, the
 store, the replies' fields and a refusal's code. The model's lengths are in nanometres. Each plan
-that's saved is also booked on a random instrument.
+that's saved is also booked on a random instrument, from its start and from a random tile.
 """
 import json
 import math
@@ -95,7 +95,7 @@ def numbers_in(message):
     return [Fraction(number) for number in re.findall(r"-?\d[\d.]*", message)]
 
 
-def model_bookings(tiles, instrument, exposure):
+def model_bookings(tiles, instrument, exposure, begin):
     """Returns None if a tile doesn't fit. These plans are too small to need 100 bookings."""
     moves = [
         math.ceil(max(abs(a[axis] - b[axis]) * 1000 / instrument[axis]["speed"] for axis in "xyz"))
@@ -122,15 +122,15 @@ def model_bookings(tiles, instrument, exposure):
     def ends_a_row(tile):
         return tile["column"] == (0 if tile["row"] % 2 else max(it["column"] for it in tiles))
 
-    if not ends_that_fit(0):
+    if not ends_that_fit(begin):
         return None
 
-    bookings, first = [], 0
+    bookings, first = [], begin
     while first < len(tiles):
         end = ends_that_fit(first)[-1]
         row_ends = [at + 1 for at in range(first, end) if ends_a_row(tiles[at])]
         if row_ends and row_ends[-1] < end:
-            is_free = len(bookings) + 1 + fewest_from(row_ends[-1]) == fewest_from(0)
+            is_free = len(bookings) + 1 + fewest_from(row_ends[-1]) == fewest_from(begin)
             part_rows["given back" if is_free else "kept"] += 1
             end = row_ends[-1] if is_free else end
         bookings.append(booking(first, end))
@@ -147,8 +147,9 @@ def random_travel(positions):
     return micrometres(min=low, max=high) | {"speed": speed}
 
 
-def try_booking(token, plan, tiles):
-    sent = {axis: random_travel([tile[axis] for tile in tiles]) for axis in "xyz"} | {
+def try_booking(token, plan, tiles, first=None):
+    left = tiles[first:]
+    sent = {axis: random_travel([tile[axis] for tile in left]) for axis in "xyz"} | {
         "name": "instrument",
         "settle_ms": booking_rng.choice([0, 50, 60_000]),
         "setup_minutes": booking_rng.randint(0, 2),
@@ -159,9 +160,11 @@ def try_booking(token, plan, tiles):
     exposure = booking_rng.randint(1, 100_000)
     added = ask("/instruments", token, sent)
     path = f"{plan}/bookings?instrument={added['id']}&exposure_ms={exposure}"
+    if first is not None:
+        path += f"&first={first}"
 
     for axis in "xyz":
-        needed = [tile[axis] for tile in tiles]
+        needed = [tile[axis] for tile in left]
         low, high = instrument[axis]["min"], instrument[axis]["max"]
         if not all(low <= position <= high for position in needed):
             message = message_of_422(path, token, None, "beyond_travel")
@@ -169,7 +172,7 @@ def try_booking(token, plan, tiles):
             assert numbers_in(message) == [min(needed), max(needed), low, high], (sent, message)
             return axis
 
-    bookings = model_bookings(tiles, instrument, exposure)
+    bookings = model_bookings(tiles, instrument, exposure, first or 0)
     if bookings is None:
         message_of_422(path, token, None, "too_long")
         return "too_long"
@@ -229,7 +232,8 @@ def try_one_scan(token, margin):
     summary = size | {"tile_count": len(tiles), "lowest_z": min(heights), "highest_z": max(heights)}
     assert {name: plan[name] for name in summary} == summary, scan
     assert ask(f"/plans/{plan['id']}", token) == plan, scan
-    booking_outcomes[try_booking(token, f"/plans/{plan['id']}", tiles)] += 1
+    for first in [None, booking_rng.randrange(len(tiles))]:
+        booking_outcomes[try_booking(token, f"/plans/{plan['id']}", tiles, first)] += 1
     return "planned"
 
 
