@@ -12,8 +12,8 @@
 8. No plan is saved with a tile whose focus height is more than the margin outside the heights that
    I measured, and no other scan is refused for that reason.
 9. A manager can be removed only by one who was added later, so the facility always has one.
-10. My bookings together image every tile exactly once, in order. Each fits its minutes and the
-    longest booking allowed, and no fewer bookings would do.
+10. My bookings together image every tile from `first` on exactly once, in order. Each fits its
+    minutes and the longest booking allowed, and no fewer bookings would do.
 11. I'm never given bookings that send the instrument beyond its limits of travel.
 12. Only a manager can change instruments, and that never changes a saved plan's summary or tiles.
 13. No plan is saved with a focus point that's beyond the limit from the fitted plane, and no other
@@ -62,7 +62,8 @@
   Instruments are listed oldest first, and replacing one keeps its id and its place.
 - The body that replaces an instrument has no `id`. A bad body gets 400 even if the id is unknown.
 - Bookings are refused for the first of these that applies: 400 for a missing, empty or bad
-  parameter, 404 for the plan or the instrument, 422 `beyond_travel`, and 422 `too_long`.
+  parameter, 404 for the plan or the instrument, 400 for a `first` beyond the last tile, 422
+  `beyond_travel`, and 422 `too_long`. A `first` too large for 64 bits counts as a bad parameter.
 - A tile exactly at a limit of travel is accepted, and its field's edge may be beyond it. The
   refusal names the first of x, y and z that's outside, with the range needed and the range allowed.
 - Each booking takes as many tiles as fit, and exactly full fits. If that leaves it partway along a

@@ -76,7 +76,7 @@ Still check a plan before you run it, starting with its `lowest_z` and `highest_
 | `POST /plans`, `GET /plans`, `DELETE /plans/:id` | a user | Saves, lists or deletes their plans. |
 | `GET /plans/:id` | its owner | Gives the scan, its size, and its lowest and highest focus height. |
 | `GET /plans/:id/tiles` | its owner | Runs the plan, or reruns it. May take `first` and `count`. |
-| `GET /plans/:id/bookings` | its owner | Takes `instrument` and `exposure_ms`, and says how to book it. |
+| `GET /plans/:id/bookings` | its owner | Takes `instrument` and `exposure_ms`, and says how to book it. May take `first`. |
 | `POST /instruments`, `PUT /instruments/:id`, `DELETE /instruments/:id` | a manager | Adds, replaces or removes an instrument. |
 | `GET /instruments`, `GET /instruments/:id` | a user | Lists the instruments, or gives one. |
 | `GET /healthz` | anyone | Says that the server is up. |
@@ -116,6 +116,21 @@ That reply's `rows` and `columns` are still the whole plan's. A plan gets 422 `b
 tile's x, y or z is outside the limits, and otherwise 422 `too_long` if it needs over 100 bookings
 or one tile doesn't fit in a booking. Asking reserves and saves nothing, and uses the instrument as
 it is now, so ask again if the manager changes it.
+
+### Carry on partway through a plan
+
+Asking again can move the cuts, so once you've run a booking, don't take the next one from a reply
+for the whole plan. Pass `first`, the place of the next tile to image, which is the `first` plus the
+`count` of the last booking that you ran. After her first three tiles, Ann asks:
+
+    curl "127.0.0.1:8080/plans/$ID/bookings?instrument=$INSTRUMENT&exposure_ms=15000&first=3" -H "Authorization: Bearer $TOKEN"
+
+    {"bookings":[{"first":3,"count":3,"duration_ms":105350,"minutes":2}],"total_minutes":2}
+
+That books just the tiles from there to the plan's end, and every rule applies to those alone,
+including travel and `too_long`. Rows end where they do in the plan, and each booking's `first`
+still counts from the plan's start, so pass it to the tiles' route as it is. A `first` beyond the
+last tile gets 400.
 
 ### Where a booking ends
 
@@ -167,7 +182,8 @@ Together these allow a scan only one list of tiles, so a change that moves a til
 unless it changes the claims too. The planner is also proved to finish without a panic. That leaves
 out running out of memory or time, or out of stack in the library for big numbers.
 
-**Proved,** of bookings, for any tiles, instrument and exposure:
+**Proved,** of bookings, for any tiles, instrument and exposure. With `first`, these hold of the
+tiles from there on, and the bookings' places count from the plan's start:
 - A plan is refused for travel if a tile's centre or focus height is beyond the instrument's limits,
   and only then.
 - Its bookings image every tile exactly once, in order.
@@ -189,7 +205,8 @@ out running out of memory or time, or out of stack in the library for big number
   three points always pass, are only tested.
 - The JSON for a plan's tiles has exactly the planner's tiles, or just the stretch that was asked
   for. A stretch is refused if it has only one of `first` and `count`, or runs past the last tile.
-- The JSON for a plan's bookings has exactly the bookings of those tiles, and their total minutes.
+- The JSON for a plan's bookings has exactly the bookings of those tiles from `first` on, and their
+  total minutes. A `first` beyond the last tile is refused.
 - Only a manager can add, replace or remove an instrument.
 - No route edits a saved plan in place, or makes a plan for someone else. None changes another
   user's plans, though removing a user has theirs deleted afterwards.
@@ -214,7 +231,8 @@ above about who may change a plan or an instrument.
 - Reading a scan, an instrument or a query from a request, the JSON's field names, a refusal's
   status and code, and that each route passes on the right plan and instrument, and sends the reply
   that was made for it. test/model.py compares the replies for 1,600 random scans, at four margins,
-  with exact arithmetic, and books each that's saved on a random instrument.
+  with exact arithmetic, and books each that's saved on random instruments, from its start and from
+  a random tile.
 - Reading the margin from `FOCUS_MARGIN`.
 - What a refusal says, such as the axis that's beyond travel and its ranges, and which one comes
   first when the margin or the focus points' limit is among several that apply.

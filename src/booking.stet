@@ -297,3 +297,32 @@ pub fn book(tiles: [Tile], instrument: Instrument, exposure_ms: ExposureMs) -> L
   proof giving_back_would_cost(job, starts, bookings)
   bookings
 }
+
+// Books just the tiles from `first` on, as if there were no others. Each tile knows its row, so
+// rows still end where they do in the plan.
+pub fn book_from(
+  tiles: [Tile],
+  first: Int,
+  instrument: Instrument,
+  exposure_ms: ExposureMs,
+) -> List<Booking> {
+  proved require 0 <= first < tiles.size
+  claim never panics
+
+  // They follow every rule of `book`, and their places count from the plan's start.
+  claim succeeds == (book(tiles[first..], instrument, exposure_ms) succeeds)
+  claim if succeeds {
+    book(tiles[first..], instrument, exposure_ms) returns alone
+      and result.size == alone.size
+      and every i, it in alone { result[i] == Booking { ..it, first: first + it.first } }
+  }
+
+  // Whoever carries on from `first` skips no tile, and images none again.
+  claim if succeeds {
+    end_of(result, result.size) == tiles.size and every i, it in result {
+      it.count > 0 and it.first == if i == 0 { first } else { end_of(result, i) }
+    }
+  }
+
+  book(tiles[first..], instrument, exposure_ms).map(it => Booking { ..it, first: first + it.first })
+}

@@ -9,13 +9,19 @@ import ./instrument { Instrument }
 import ./planner
 import ./scan { Scan }
 import ./state { database }
+import ./stretch { Place }
 import ./travel { BeyondTravel }
 
 pub fn add_routes(edit router: http.Router<Text>) { router.read("GET /plans/:id/bookings", show) }
 
 type InstrumentId = Text where not it.is_empty(), "can't be empty"
 
-data BookingsQuery is http.Query { instrument: InstrumentId, exposure_ms: ExposureMs }
+data BookingsQuery is http.Query {
+  instrument: InstrumentId,
+  exposure_ms: ExposureMs,
+  first: Place = 0,
+}
+
 data BookingsResponse is Json { bookings: List<Booking>, total_minutes: Int }
 
 // As in the margin's refusal, floats are written without trailing zeros.
@@ -38,14 +44,21 @@ fn too_long_error(too_long: TooLong) -> error.Error {
   }
 }
 
-fn bookings_as_json(scan: Scan, instrument: Instrument, exposure_ms: ExposureMs) -> Text {
-  // This returns whenever the scan's tiles can be booked, and what it writes reads back as their
-  // bookings.
+fn bookings_as_json(
+  scan: Scan,
+  first: Place,
+  instrument: Instrument,
+  exposure_ms: ExposureMs,
+) -> Text {
+  // This returns whenever the scan has tiles from `first` on that can be booked, and what it writes
+  // reads back as their bookings.
   claim planner.run(scan) returns planned
-    and succeeds == (booking.book(planned.tiles, instrument, exposure_ms) succeeds)
+    and succeeds
+      == (first < planned.tiles.size
+        and booking.book_from(planned.tiles, first, instrument, exposure_ms) succeeds)
   claim if succeeds {
     planner.run(scan) returns planned
-      and booking.book(planned.tiles, instrument, exposure_ms) returns bookings
+      and booking.book_from(planned.tiles, first, instrument, exposure_ms) returns bookings
       and json.spells(result, BookingsResponse {
         bookings,
         total_minutes: bookings.sum(it => it.minutes),
@@ -53,7 +66,12 @@ fn bookings_as_json(scan: Scan, instrument: Instrument, exposure_ms: ExposureMs)
   }
 
   planned = planner.run(scan) catch _ { panic("only a scan that can be planned is saved") }
-  bookings = booking.book(planned.tiles, instrument, exposure_ms) catch refusal {
+  if first >= planned.tiles.size {
+    beyond = error.bad_request("must be 0 to {planned.tiles.size - 1}, the plan's last tile")
+    fail error.with_field(beyond, "first")
+  }
+
+  bookings = booking.book_from(planned.tiles, first, instrument, exposure_ms) catch refusal {
     fail match refusal {
       BeyondTravel(beyond) => travel_error(beyond)
       TooLong(too_long) => too_long_error(too_long)
@@ -69,5 +87,8 @@ fn show(caller: SignedIn<Text>, request: Request, id: Str, query: BookingsQuery)
   state = database.state()
   saved = access.plan(state, access.viewer_for(caller), id)
   instrument = error.found(state.instruments.get(query.instrument))
-  http.json(200, request.compute(() => bookings_as_json(saved.scan, instrument, query.exposure_ms)))
+  http.json(
+    200,
+    request.compute(() => bookings_as_json(saved.scan, query.first, instrument, query.exposure_ms)),
+  )
 }

@@ -11,7 +11,7 @@
 // - A later build gives a saved plan other tiles. The claims on `planner.run` allow just one
 //   answer, and test/earlier_build.py compares it with the first build's.
 // - Bookings miss or repeat a tile, overrun, are more than are needed, or send an instrument beyond
-//   its limits of travel. The claims on `booking.book` rule those out.
+//   its limits of travel. The claims on `booking.book` and `book_from` rule those out.
 // - Someone who isn't a manager changes an instrument. `State.rules` refuses that, and every route
 //   is proved to pass it.
 // - Someone gets in whom the manager didn't add. package.stet lets no route sign anyone up, and the

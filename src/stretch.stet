@@ -3,7 +3,7 @@ import error
 import server/http
 import ./planner { Tile }
 
-type Place = Int where it >= 0
+pub type Place = Int where it >= 0
 type Count = Int where it >= 1
 
 // With neither of these, it's the whole plan. An empty value is refused, since a script that lost

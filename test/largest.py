@@ -67,6 +67,10 @@ def check_bookings(plan, token):
     bookings.append(booking(470 * SIDE, 30 * SIDE, 637))
     assert replies == [{"bookings": bookings, "total_minutes": 10_607 * 1440}] * 4, replies[0]
 
+    # With one tile done, the first booking still stops at the end of the plan's 47th row.
+    rest = json.loads(call(f"{path}&first=1", token=token))
+    assert rest["bookings"] == [booking(1, 47 * SIDE - 1, 997)] + bookings[1:], rest
+
 
 server = start()
 try:
