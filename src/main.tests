@@ -372,6 +372,44 @@ test "a successor removes a manager, who stays out even if they're named again" 
   })
 }
 
+fn try_address(email: Str, password: Str) -> Reply {
+  anonymous().post("/login", json.object().put("email", email).put("password", password).finish())
+}
+
+// Adds a manager with this address, and returns a later one, who has removed everyone else.
+fn remove_manager_at(email: Str) -> TestClient {
+  start(["MANAGER_EMAIL={email}", "MANAGER_PASSWORD=removed password"])
+  restart_with_manager("second")
+  second = log_in("second")
+  for _ in 0..2 { expect second.delete(user_path(second, 0)).status() == 204 }
+  second
+}
+
+fn expect_to_stay_out(email: Str, only_manager: TestClient) {
+  since = checkpoint()
+  start(["MANAGER_EMAIL={email}", "MANAGER_PASSWORD=removed password"])
+  expect since.was_logged("WARNING: no working admin")
+  expect only_manager.get("/users").int_at("users.size") == 1
+  expect try_address(email, "removed password").status() == 401
+}
+
+test "a removed manager stays out when their accented address is spelled another way"
+    with scenarios {
+  with_server(() => {
+    (removed, named) = each(
+      ("jos\u{e9}@example.com", ["JOS\u{c9}@example.com", "jose\u{301}@example.com"]),
+      ("dan@m\u{fc}ller.de", ["dan@mu\u{308}ller.de", "dan@m\u{fc}ller.de"]),
+      ("dan@mu\u{308}ller.de", ["dan@m\u{fc}ller.de", "dan@mu\u{308}ller.de"]),
+    )
+
+    second = remove_manager_at(removed)
+    for email in named { expect_to_stay_out(email, second) }
+
+    restart_with_manager("jose")
+    expect log_in("jose").get("/users").int_at("users.size") == 2
+  })
+}
+
 test "a successor does all that a manager does, and sees nobody's plans" with scenarios {
   with_server(() => {
     ann = add_user("ann")
