@@ -410,6 +410,40 @@ test "a removed manager stays out when their accented address is spelled another
   })
 }
 
+// Signing in takes some of each row's spellings as the same, and not others.
+const alike: List<List<Text>> = [
+  ["\u{e9}", "\u{c9}", "e\u{301}", "E\u{301}", "e"],
+  ["\u{df}", "\u{1e9e}", "ss", "SS", "\u{17f}s"],
+  ["i", "I", "\u{130}", "I\u{307}", "i\u{307}"],
+  ["k", "K", "\u{212a}", "\u{1e31}", "\u{212a}\u{301}"],
+  ["\u{3c3}", "\u{3c2}", "\u{3a3}", "\u{3f2}", "\u{3f9}"],
+  ["\u{1fb3}", "\u{1fbc}", "\u{3b1}\u{345}", "\u{391}\u{345}", "\u{3b1}\u{3b9}"],
+  ["\u{1f0}", "j\u{30c}", "J\u{30c}", "j\u{323}\u{30c}", "J\u{30c}\u{323}"],
+  ["\u{e5}", "\u{c5}", "\u{212b}", "a\u{30a}", "\u{ff41}\u{30a}"],
+]
+
+type Row = Int where 0 <= it < 8
+type Spelling = Int where 0 <= it < 5
+data Letter { row: Row, removed: Spelling, named: Spelling }
+
+test "a restart adds a manager only if signing in wouldn't have taken them for the removed one" (
+  in_name: Letter,
+  in_domain: Letter,
+) with scenarios {
+  with_server(() => {
+    (name, domain) = (alike[in_name.row], alike[in_domain.row])
+    removed = "m{name[in_name.removed]}@lab{domain[in_domain.removed]}.org"
+    named = "m{name[in_name.named]}@lab{domain[in_domain.named]}.org"
+    start(["MANAGER_EMAIL={removed}", "MANAGER_PASSWORD=removed password"])
+    is_same = try_address(named, "removed password").status() == 200
+
+    second = remove_manager_at(removed)
+    if is_same { return expect_to_stay_out(named, second) }
+    start(["MANAGER_EMAIL={named}", "MANAGER_PASSWORD=another password"])
+    expect try_address(named, "another password").json_at("is_manager") == "true"
+  })
+}
+
 test "a successor does all that a manager does, and sees nobody's plans" with scenarios {
   with_server(() => {
     ann = add_user("ann")
