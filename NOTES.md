@@ -18,6 +18,8 @@
 12. Only a manager can change instruments, and that never changes a saved plan's summary or tiles.
 13. No plan is saved with a focus point that's beyond the limit from the fitted plane, and no other
     scan is refused for that reason.
+14. A removed manager never comes back by a restart, however their address is spelled. README.md
+    gives the one exception, for those whom an earlier build removed.
 
 ## Other rules
 - Tiles overlap by exactly the amount asked for, and what's left over hangs out equally on both
@@ -53,6 +55,7 @@
   user has an unused code that's under ten minutes old. Setting a password ends their sessions.
 - Removing a user or a manager ends their sessions and deletes their plans. A manager can have plans
   like any user, and gets 403 for removing themselves or a later manager.
+- A removed manager's address is kept for good, as a hash. A manager can still invite them as a user.
 - Managers who were added by a build that couldn't remove managers count as added together. They
   can't remove each other, and any later one can remove them.
 - An instrument's name is like a plan's, and its limits are written and refused like a scan's

@@ -153,7 +153,8 @@ A manager can remove any manager who was added before them, but not themselves o
 1. The manager who's leaving downloads any plans of their own that are still wanted.
 2. Restart the server with the successor's `MANAGER_EMAIL` and `MANAGER_PASSWORD`. Use an address
    that has never had an account here. Naming a user doesn't make them a manager, and naming a
-   manager who was removed doesn't bring them back. The server then starts with a warning in its log.
+   manager who was removed doesn't bring them back, in any spelling that signing in takes as the
+   same address, such as `JOSÉ@` for `josé@`. The server then starts with a warning in its log.
 3. The successor logs in, and finds the old manager's `id` in `GET /users`.
 4. They send `DELETE /users/:id`. That ends the old manager's sessions at once, and deletes their
    plans. The users whom they added or invited stay, so look through the list. Instruments stay
@@ -161,6 +162,12 @@ A manager can remove any manager who was added before them, but not themselves o
 
 Managers from before this was possible count as added together. They can't remove each other, and a
 new one can remove any of them.
+
+There's one limit. Earlier builds kept only a hash of the spelling that
+a manager was added with. So a manager whom one of those *removed* is recognised only by that
+spelling, in any case of A to Z. If their address has a letter that isn't ASCII, another spelling of
+it still adds them, with no warning. A manager who's removed now is covered, whenever they were
+added.
 
 ## How sure it is
 
@@ -225,7 +232,7 @@ startup. That those work as they should is only tested. Nor can the code take th
 act as any user.
 
 **Checked on every change to the data:** the limit of 10,000 plans for each user, and the rules
-above about who may change a plan or an instrument.
+above about who may change a plan or an instrument. No record of a manager's removal is deleted.
 
 **Only tested:**
 - Reading a scan, an instrument or a query from a request, the JSON's field names, a refusal's
@@ -241,6 +248,7 @@ above about who may change a plan or an instrument.
   manager who added it.
 - That a manager can be removed only by a later one. test/earlier_managers.py tries it on data that
   an earlier build saved.
+- That a removed manager stays out. Drawn pairs of spellings are compared with what signing in does.
 - That the list has just your own plans, in order, and that no route gives away that someone else
   has one.
 - That plans survive crashes and disk faults, and are deleted with their user.

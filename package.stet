@@ -11,7 +11,7 @@ limits src/main.stet
   nobody may use saved_state.Tx.skip_proof
   // The libraries have many ways to add a member, or to set a password or a role. These lines leave
   // only the manager's invitation and the mailed code.
-  nobody may use server/members except members.add_admin_from_env, members.as_staff, members.identify_caller, members.log_in, members.log_out, members.login_in, members.on_removed, members.remove_account, members.Members.by_name, members.Members.list
+  nobody may use server/members except members.add_admin_from_env, members.as_staff, members.identify_caller, members.log_in, members.log_out, members.login_in, members.on_removed, members.remove_account, members.Members.by_name, members.Members.get, members.Members.list
   nobody may use server/password_reset except password_reset.finish, password_reset.invite, password_reset.mail_codes, password_reset.request_code
   only src/main may use members.add_admin_from_env
   // This has its own ways to sign up and to change a password.

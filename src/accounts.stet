@@ -8,6 +8,7 @@ import server/members { Member }
 import server/password_reset
 import server/verbs { Verbs }
 import ./account_mail
+import ./addresses
 import ./paging { PageQuery }
 import ./state { database, State }
 
@@ -74,7 +75,11 @@ fn list(_: Staff<Text>, query: PageQuery) -> UsersResponse {
 // This also removes an earlier manager, or withdraws an invitation, such as one that went to the
 // wrong address.
 fn remove(manager: Staff<Text>, request: Request, id: Str) -> Response {
-  database.write(request, manager, (_, tx) => {
+  database.write(request, manager, (state, tx) => {
+    if tx.members.get(id) is some(member) and member.role >= manager_role {
+      state.removed_managers.put(addresses.fingerprint(member.name), tx.now)
+    }
+
     members.remove_account(edit tx, id, members.as_staff(manager), database)
     http.empty(204)
   })

@@ -4,6 +4,7 @@ import server/private_rows { Private }
 import server/saved_state { Tx }
 import server/store
 import ./accounts { manager_role }
+import ./addresses { Fingerprint }
 import ./instrument { Instrument }
 import ./names { Name }
 import ./scan { Scan }
@@ -20,6 +21,9 @@ pub type State {
 
   // An instrument's key is its id, and later ids sort after earlier ones.
   pub instruments: store.Table<Text, Instrument> = store.Table(),
+
+  // When each manager was removed, by their address, so that no restart adds them again.
+  pub removed_managers: store.Table<Fingerprint, Moment> = store.Table(),
 }
 
 pub State is store.Tables
@@ -27,9 +31,10 @@ pub State is store.Tables
 pub const database = saved_state.Database<State>.new()
 
 // Deletes a removed user's plans. The library calls it as that user. The instruments are the
-// facility's, so they stay.
+// facility's, so they stay, and so does the record of a manager's removal.
 pub fn State.remove_member(edit self, edit tx: Tx, _member_id: Str) {
-  State { plans: _, instruments: _ } = self  // A new table won't compile until it's listed here.
+  // A new table won't compile until it's listed here.
+  State { plans: _, instruments: _, removed_managers: _ } = self
   _ = @plans.remove_range(:under(tx.user_id))
 }
 
@@ -39,7 +44,8 @@ pub State is saved_state.Stored {
 
   // This runs after every change. If a rule is broken, nothing is saved.
   fn rules(before: State, after: State, edit tx: Tx) {
-    State { plans, instruments } = after  // A new table won't compile until it's listed here.
+    // A new table won't compile until it's listed here.
+    State { plans, instruments, removed_managers } = after
 
     only_own_plans = plans.all_changes(before.plans, ((owner, _), _, _) => owner == tx.user_id)
     kept_only_own_plans = tx.keeps_rule("a user can change only their own plans", only_own_plans)
@@ -57,6 +63,11 @@ pub State is saved_state.Stored {
     by_manager = instruments.all_changes(before.instruments, (_, _, _) => tx.role >= manager_role)
     kept_by_manager = tx.keeps_rule("only a manager can change instruments", by_manager)
     proved require kept_by_manager
+
+    remembered =
+      removed_managers.all_changes(before.removed_managers, (_, _, now) => now is not none)
+    kept_remembered = tx.keeps_rule("a removed manager is never forgotten", remembered)
+    proved require kept_remembered
 
     // A request may break this rule. It has a message, so that gets 409 and not 500.
     plan_count = plans.count_under(tx.user_id)

@@ -3,11 +3,12 @@
 import ./samples
 
 // Returns whether the rules let `user_id` make this edit, starting from a State in which Ann has
-// one plan, and the facility has one instrument.
+// one plan, and the facility has one instrument and has removed one manager.
 fn is_allowed(user_id: Str, make_edit: fn(edit State), role: Int = 0) -> Bool {
   var before = State {}
   add_plan(edit before, "ann", 0)
   before.instruments.put("a", samples.sample_instrument())
+  before.removed_managers.put(addresses.fingerprint("old@example.com"), Moment.epoch())
   var after = copy before, tx = saved_state.fake_tx(user_id, Moment.epoch(), role)
   make_edit(edit after)
   saved_state.run_rules(before, after, edit tx)
@@ -45,6 +46,13 @@ test "only a manager can change instruments" {
   expect is_allowed("bo", state => state.instruments.put("a", other), role) == (role > 0)
   expect is_allowed("bo", state => state.instruments.put("b", other), role) == (role > 0)
   expect is_allowed("bo", state => state.instruments.remove("a"), role) == (role > 0)
+}
+
+test "a removed manager is never forgotten" {
+  (earlier, later) =
+    (addresses.fingerprint("old@example.com"), addresses.fingerprint("b@example.com"))
+  expect is_allowed("bo", state => state.removed_managers.put(later, Moment.epoch()), role: 2)
+  expect not is_allowed("bo", state => state.removed_managers.remove(earlier), role: 2)
 }
 
 test "a user has at most 10,000 plans" {
