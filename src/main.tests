@@ -1415,6 +1415,46 @@ test "whoever asks again after each booking images every tile once, however the 
   })
 }
 
+fn expect_unknown_name(reply: Reply, name: Str) {
+  expect reply.status() == 400 and reply.text_at("error") == "unknown_name"
+  expect reply.text_at("field") == name
+}
+
+test "a misspelt stretch gets 400 for its first unknown name, but only for the plan's owner"
+    with scenarios {
+  with_server(() => {
+    (ann, bo) = (add_user("ann"), add_user("bo"))
+    path = "/plans/{save_plan(ann).text_at("id")}/tiles"
+    for (query, name) in [
+      ("start=3&limit=3", "start"),
+      ("First=3&Count=3", "First"),
+      ("first=3&count=3&x=1", "x"),
+      ("first=-1&cuont=3", "cuont"),
+      ("first%3D3%26count%3D3", "first=3&count=3"),
+      ("?first=3&count=3", "?first"),
+    ] {
+      expect_unknown_name(ann.get("{path}?{query}"), name)
+      expect bo.get("{path}?{query}").status() == 404
+    }
+
+    expect ann.get("{path}?=3").text_at("error") == "unknown_name"
+    expect ann.get("{path}?").int_at("tiles.size") == 6
+    expect ann.get("{path}?&%66irst=3&&count=3&").int_at("tiles.size") == 3
+    expect ann.get("/plans?x=1").status() == 200
+  })
+}
+
+test "bookings get 400 for an unknown name, ahead of any other refusal" with scenarios {
+  with_server(() => {
+    (a, ann, bo) = (add_instrument(log_in("manager")), add_user("ann"), add_user("bo"))
+    path = "/plans/{save_plan(ann).text_at("id")}/bookings?instrument={a}"
+    for client in [ann, bo] {
+      expect_unknown_name(client.get("{path}&exposure_ms=15000&first=3&count=3"), "count")
+      expect_unknown_name(client.get("{path}&exposure=15000"), "exposure")
+    }
+  })
+}
+
 // The plane through the slide's four points is at 3003 here.
 fn slide_with_fifth_point(z: Str) -> Text {
   slide_scan.replace("}]}", "},\{\"x\":40000,\"y\":22000,\"z\":{z}}]}")
