@@ -1455,6 +1455,31 @@ test "bookings get 400 for an unknown name, ahead of any other refusal" with sce
   })
 }
 
+type ParameterName = Text where 1 <= it.size <= 100
+
+test "tiles and bookings never ignore a parameter, whatever it's called and wherever it comes" (
+  name: ParameterName,
+  has_value: Bool,
+) with scenarios {
+  with_server(() => {
+    (a, ann) = (add_instrument(log_in("manager")), add_user("ann"))
+    plan = "/plans/{save_plan(ann).text_at("id")}"
+    added = name.percent_encode() + if has_value { "=1" } else { "" }
+    for (route, good) in [
+      ("tiles", "first=3&count=3"),
+      ("bookings", "instrument={a}&exposure_ms=15000&first=3"),
+    ] {
+      expect ann.get("{plan}/{route}?{good}").status() == 200
+      is_repeat = good.split('&').any(parameter => parameter.cut('=').0 == name)
+      for query in ["{added}&{good}", good.replace("&", "&{added}&"), "{good}&{added}"] {
+        refused = ann.get("{plan}/{route}?{query}")
+        expect refused.status() == 400 and refused.text_at("field") == name
+        expect refused.text_at("error") == if is_repeat { "bad_request" } else { "unknown_name" }
+      }
+    }
+  })
+}
+
 // The plane through the slide's four points is at 3003 here.
 fn slide_with_fifth_point(z: Str) -> Text {
   slide_scan.replace("}]}", "},\{\"x\":40000,\"y\":22000,\"z\":{z}}]}")
