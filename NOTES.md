@@ -78,3 +78,5 @@
 - A stretch of tiles gets 400 if `first` or `count` is alone, empty or not a whole number, or if the
   stretch is empty or isn't wholly within the plan. An unknown plan, or someone else's, gets 404
   ahead of all those.
+- On the tiles and bookings routes, an unknown query parameter is refused where that route's other
+  bad parameters are, and ahead of them. Names are compared once they're decoded, and case counts.

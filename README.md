@@ -81,7 +81,9 @@ Still check a plan before you run it, starting with its `lowest_z` and `highest_
 | `GET /instruments`, `GET /instruments/:id` | a user | Lists the instruments, or gives one. |
 | `GET /healthz` | anyone | Says that the server is up. |
 
-A list takes `limit`, and `from`, which is the `next` of the page before.
+A list takes `limit`, and `from`, which is the `next` of the page before. On the tiles and bookings
+routes, an unknown query parameter gets 400 `unknown_name`, with the first such name as `field`.
+Other routes ignore one.
 
 ## Book an instrument
 

@@ -7,6 +7,7 @@ import ./access
 import ./booking { Booking, ExposureMs, TooLong, max_bookings }
 import ./instrument { Instrument }
 import ./planner
+import ./queries
 import ./scan { Scan }
 import ./state { database }
 import ./stretch { Place }
@@ -83,7 +84,14 @@ fn bookings_as_json(
 }
 
 // This goes through every tile, so other requests are served meanwhile.
-fn show(caller: SignedIn<Text>, request: Request, id: Str, query: BookingsQuery) -> Response {
+fn show(
+  caller: SignedIn<Text>,
+  request: Request,
+  id: Str,
+  sent: http.Later<BookingsQuery>,
+) -> Response {
+  queries.refuse_unknown(request, ["instrument", "exposure_ms", "first"])
+  query = sent.read()
   state = database.state()
   saved = access.plan(state, access.viewer_for(caller), id)
   instrument = error.found(state.instruments.get(query.instrument))

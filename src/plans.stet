@@ -13,6 +13,7 @@ import ./names { Name }
 import ./paging { PageQuery }
 import ./places
 import ./planner
+import ./queries
 import ./scan { Scan }
 import ./state { database, max_plans, SavedPlan, too_many_plans }
 import ./stretch { Stretch }
@@ -197,7 +198,10 @@ fn run_as_json(saved: SavedPlan, stretch: Stretch) -> Text {
 // A large plan is many megabytes of JSON, so other requests are served while it's worked out.
 fn run(caller: SignedIn<Text>, request: Request, id: Str, query: http.Later<Stretch>) -> Response {
   saved = access.plan(database.state(), access.viewer_for(caller), id)
-  stretch = query.read()  // Someone else's plan gets 404, whatever is asked of it.
+
+  // Someone else's plan gets 404, whatever is asked of it.
+  queries.refuse_unknown(request, ["first", "count"])
+  stretch = query.read()
   http.json(200, request.compute(() => run_as_json(saved, stretch)))
 }
 
