@@ -271,6 +271,39 @@ test "a reset code lasts its whole hour, unless a newer one is sent" with scenar
   })
 }
 
+test "a code that doesn't work gets the same advice, whatever is wrong with it" with scenarios {
+  with_server(() => {
+    (replaced, used) = (invitation_code("ann"), invitation_code("ann"))
+    var replies: List<Reply> = [
+      set_password("made-up", "a password"),
+      set_password(replaced, "a password"),
+    ]
+    expect set_password(used, "ann password").status() == 204
+    replies.push(set_password(used, "a new password"))
+    expired = reset_code("ann")
+    wait(61m)
+    replies.push(set_password(expired, "a new password"))
+
+    for reply in replies {
+      expect reply.status() == 403 and reply.text_at("error") == "bad_code"
+      expect reply.text_at("message")
+        == "That code is wrong, used, expired or replaced by a newer one. To get another, POST your"
+          + " email to /password/forgot. If your invitation has expired, ask a manager for a new one."
+    }
+  })
+}
+
+test "an invitation and a reset mail each say that only the newest code works" with scenarios {
+  with_server(() => {
+    since = checkpoint()
+    _ = (invitation_code("ann"), reset_code("manager"))
+    for name in ["ann", "manager"] {
+      mail = last_as_reply(since.outgoing_calls("MAIL {name}@example.com"))
+      expect mail.body.contains("only the newest code works")
+    }
+  })
+}
+
 test "logging out ends that session, and no other" with scenarios {
   with_server(() => {
     (first, second) = (add_user("ann"), log_in("ann"))
@@ -441,6 +474,19 @@ test "a restart adds a manager only if signing in wouldn't have taken them for t
     if is_same { return expect_to_stay_out(named, second) }
     start(["MANAGER_EMAIL={named}", "MANAGER_PASSWORD=another password"])
     expect try_address(named, "another password").json_at("is_manager") == "true"
+  })
+}
+
+test "a manager who can't remove a manager is told who can" with scenarios {
+  with_server(() => {
+    restart_with_manager("second")
+    first = log_in("manager")
+    for position in [0, 1] {
+      refused = first.delete(user_path(first, position))
+      expect refused.status() == 403 and refused.text_at("error") == "outranked"
+      expect refused.text_at("message")
+        == "Only a manager who was added later than this one can remove them."
+    }
   })
 }
 
