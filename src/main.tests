@@ -1612,6 +1612,63 @@ test "bookings that are asked for while the instrument changes come from one ver
   })
 }
 
+fn expect_words_if_refused(reply: Reply) {
+  if reply.status() < 400 { return }
+  expect reply.text_at("message").split_text(": ").last() != reply.text_at("error")
+}
+
+test "no refusal has just its code for a message, whoever sends what to which route"
+    with scenarios {
+  with_server(() => {
+    (manager, ann) = (log_in("manager"), add_user("ann"))
+    (code, plan) = (invitation_code("bo"), "/plans/{save_plan(ann).text_at("id")}")
+    paths = [
+      "/login",
+      "/password",
+      "/password/forgot",
+      "/users",
+      user_path(manager, 0),
+      "/plans",
+      "{plan}/tiles",
+      "{plan}/bookings",
+      plan,
+      "/instruments",
+      "/instruments/unknown",
+      "/logout",
+    ]
+
+    bodies: List<Text> = ["", "\{", "[]", "\{}"]
+      + [`"manager@example.com"`, `"a@b"`, "\"{code}\"", `""`, "1"].flat_map(value => [
+        "\{\"email\":{value}}",
+        "\{\"email\":{value},\"code\":{value},\"password\":\"short\"}",
+      ])
+
+    for client in [anonymous(), ann, manager] {
+      for path in paths {
+        for method in ["GET", "DELETE"] { expect_words_if_refused(client.call(method, path, "")) }
+        for body in bodies {
+          for method in ["POST", "PUT"] { expect_words_if_refused(client.call(method, path, body)) }
+        }
+      }
+    }
+  })
+}
+
+test "whoever tries too often is told so in words, and how long to wait" with scenarios {
+  with_server(() => {
+    code = invitation_code("ann")
+    for _ in 0..70 {
+      _ = (forgot_password("stranger"), set_password(code, "short"))
+    }
+
+    for refused in [forgot_password("stranger"), set_password(code, "short")] {
+      expect refused.status() == 429 and refused.text_at("error") == "too_many"
+      expect refused.header("retry-after").to_int() is some(1..=60)
+      expect_words_if_refused(refused)
+    }
+  })
+}
+
 // Each user is a customer of their own. The next three tests find each route by themselves.
 fn set_up_customer(name: Str, scan: Str) -> Customer {
   (owner, spare) = (add_user(name), log_in(name))
