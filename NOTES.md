@@ -49,12 +49,15 @@
 - Asking for a reset for someone who hasn't accepted yet replaces their invitation with a new one,
   for seven more days. Anyone may ask, since the code goes only to the invitee. Once it has ended,
   only a manager can send another.
+- Both mails say that only the newest code works. A code that's wrong, used, expired or replaced
+  gets 403 `bad_code`, in the same words for all four, which say how to get another.
 - A mail that fails is tried again for three days, unless the relay refuses it for good. Only the
   server's log says that it was given up.
 - Asking for a reset gets 202 whether or not the address is a user's, and mails nothing while that
   user has an unused code that's under ten minutes old. Setting a password ends their sessions.
 - Removing a user or a manager ends their sessions and deletes their plans. A manager can have plans
-  like any user, and gets 403 for removing themselves or a later manager.
+  like any user, and gets 403 `outranked` for removing themselves or a later manager, with a message
+  that says who can.
 - A removed manager's address is kept for good, as a hash. A manager can still invite them as a user.
 - Managers who were added by a build that couldn't remove managers count as added together. They
   can't remove each other, and any later one can remove them.
@@ -80,3 +83,4 @@
   ahead of all those.
 - On the tiles and bookings routes, an unknown query parameter is refused where that route's other
   bad parameters are, and ahead of them. Names are compared once they're decoded, and case counts.
+- A refusal's `message` is in words, and is never just its `error`.

@@ -20,7 +20,8 @@ pub fn sender() -> smtp.Address {
 pub fn can_mail(email: Str) -> Bool { smtp.Address.parse_international(email) is not none }
 
 fn how_to_use(code: Str) -> Text {
-  "To choose a password, POST it to /password with this code, which works once.\n\nCode: {code}\n"
+  "To choose a password, POST it to /password with this code, which works once.\n"
+    + "If you're sent more than one, only the newest code works.\n\nCode: {code}\n"
 }
 
 fn invitation(code: Str) -> Text? {

@@ -49,6 +49,7 @@ import ./margin
 import ./planner
 import ./plans
 import ./privacy
+import ./refusals
 import ./scan { Margin, Microns }
 import ./state { database, SavedPlan }
 
@@ -152,7 +153,7 @@ fn main() {
           port,
           http_config,
           sign_in,
-          http.coded_errors,
+          refusals.respond,
           router => add_routes(edit router, sender),
           store: database.upkeep(),
         )
