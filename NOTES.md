@@ -58,7 +58,7 @@
 - Removing a user or a manager ends their sessions and deletes their plans. A manager can have plans
   like any user, and gets 403 `outranked` for removing themselves or a later manager, with a message
   that says who can.
-- A removed manager's address is kept for good, as a hash. A manager can still invite them as a user.
+- A removed manager's address is kept for good, as a hash. They can still be invited as a user.
 - Managers who were added by a build that couldn't remove managers count as added together. They
   can't remove each other, and any later one can remove them.
 - An instrument's name is like a plan's, and its limits are written and refused like a scan's

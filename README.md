@@ -60,9 +60,9 @@ Still check a plan before you run it, starting with its `lowest_z` and `highest_
 - Three points always pass the check on their distance, however wrong one is, since the plane goes
   through all three. Measure four or more.
 - Smaller slips can pass too, even some that are over the limit, because a wrong point pulls the
-  plane towards itself. With a point at each of four corners, a slip of four times the limit passes.
+  plane towards itself. With a point at each of four corners, a slip shows as a quarter of its size.
 - Both checks are made only when a plan is saved. A plan that's already saved gives the same replies
-  whatever the margin is now, even if it was saved before they were made.
+  whatever the margin is now, even if it was saved before there were such checks.
 - Saving a plan needs no instrument, and checks no travel. Nor does listing its tiles. A region that
   starts at a metre and is a metre wide has tiles nearly two metres out. Only asking for a plan's
   bookings checks it against an instrument.
@@ -165,11 +165,10 @@ A manager can remove any manager who was added before them, but not themselves o
 Managers from before this was possible count as added together. They can't remove each other, and a
 new one can remove any of them.
 
-There's one limit. Earlier builds kept only a hash of the spelling that
-a manager was added with. So a manager whom one of those *removed* is recognised only by that
-spelling, in any case of A to Z. If their address has a letter that isn't ASCII, another spelling of
-it still adds them, with no warning. A manager who's removed now is covered, whenever they were
-added.
+There's one limit. Builds up to commit 073014d kept only a hash of the spelling that a manager was
+added with. So a manager whom one of those builds *removed* is recognised only by that spelling, in
+any case of A to Z. If their address has a letter that isn't ASCII, another spelling of it still
+adds them, with no warning. A manager who's removed now is covered, whenever they were added.
 
 ## How sure it is
 
@@ -238,10 +237,11 @@ above about who may change a plan or an instrument. No record of a manager's rem
 
 **Only tested:**
 - Reading a scan, an instrument or a query from a request, the JSON's field names, a refusal's
-  status and code, and that each route passes on the right plan and instrument, and sends the reply
-  that was made for it. test/model.py compares the replies for 1,600 random scans, at four margins,
-  with exact arithmetic, and books each that's saved on random instruments, from its start and from
-  a random tile.
+  status and code, and that each route passes on the right plan, instrument and query, and sends the
+  reply that was made for it. test/model.py compares the replies for 1,600 random scans, at four
+  margins, with exact arithmetic, and books each that's saved on random instruments, from its start
+  and from a random tile.
+- That the tiles and bookings routes refuse an unknown parameter.
 - Reading the margin from `FOCUS_MARGIN`.
 - What a refusal says, such as the axis that's beyond travel and its ranges, and which one comes
   first when the margin or the focus points' limit is among several that apply.

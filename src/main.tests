@@ -288,7 +288,8 @@ test "a code that doesn't work gets the same advice, whatever is wrong with it" 
       expect reply.status() == 403 and reply.text_at("error") == "bad_code"
       expect reply.text_at("message")
         == "That code is wrong, used, expired or replaced by a newer one. To get another, POST your"
-          + " email to /password/forgot. If your invitation has expired, ask a manager for a new one."
+          + " email to /password/forgot. If your invitation has expired, ask a manager for a new"
+          + " one."
     }
   })
 }
