@@ -1,7 +1,6 @@
-import json
 import ./instrument { Travel }
 import ./planner
-import ./samples { sample_instrument, sample_scan }
+import ./samples { flat_scan, sample_instrument, sample_scan }
 import ./scan { Scan }
 
 // Gives each booking as (first, count, duration_ms, minutes).
@@ -14,20 +13,10 @@ fn booked(
     .map(it => (it.first, it.count, it.duration_ms, it.minutes))
 }
 
-// Each move takes the sample instrument 10 ms.
-fn flat(rows: Int, columns: Int) -> Scan {
-  text = """
-    \{"region":\{"x":0,"y":0,"width":{9 * columns},"height":{3 * rows}},
-    "field_of_view":\{"width":9,"height":3},"overlap":0,
-    "focus_points":[\{"x":0,"y":0,"z":50},\{"x":100,"y":0,"z":50},\{"x":0,"y":1,"z":50}]}
-    """
-  json.try_decode<Scan>(text) else panic("this is a scan")
-}
-
 // How many tiles each booking of a flat scan gets, if exactly `room` of them fit in one.
 fn counts(rows: Int, columns: Int, room: Int) -> List<Int> {
   exposure_ms = 60_010 / room - 60
-  booked(sample_instrument(), exposure_ms, flat(rows, columns)).map(it => it.1)
+  booked(sample_instrument(), exposure_ms, flat_scan(rows, columns)).map(it => it.1)
 }
 
 test "a move takes as long as its slowest axis, rounded up to a millisecond" {
@@ -53,18 +42,19 @@ test "a booking gives back its part of a row, and is timed without it" {
 
   // These take five minutes in all, where ten tiles and then two would take four.
   no_setup = Instrument { ..a, setup_minutes: 0, max_slots: 3 }
-  expect booked(no_setup, 17_000, flat(rows: 3, columns: 4))
+  expect booked(no_setup, 17_000, flat_scan(rows: 3, columns: 4))
     == [(0, 8, 136_470, 3), (8, 4, 68_230, 2)]
 }
 
 test "a booking that stops at a row's end gives nothing back" {
   a = sample_instrument()
   expect booked(a, 15_000) == [(0, 3, 105_350, 2), (3, 3, 105_350, 2)]
-  expect booked(a, 15_000, flat(rows: 5, columns: 1)) == [(0, 3, 105_170, 2), (3, 2, 90_110, 2)]
+  expect booked(a, 15_000, flat_scan(rows: 5, columns: 1))
+    == [(0, 3, 105_170, 2), (3, 2, 90_110, 2)]
 }
 
 test "in a row that's longer than a booking, only one that holds the row's end gives back" {
-  expect booked(sample_instrument(), 15_000, flat(rows: 2, columns: 5))
+  expect booked(sample_instrument(), 15_000, flat_scan(rows: 2, columns: 5))
     == [(0, 3, 105_170, 2), (3, 2, 90_110, 2), (5, 3, 105_170, 2), (8, 2, 90_110, 2)]
 }
 

@@ -9,7 +9,8 @@ import server/scenarios {
   stored_rows, wait,
 }
 import server/two_worlds
-import ./samples { instrument_json, scan_json }
+import ./instrument { Instrument }
+import ./samples { flat_scan_json, instrument_json, narrowed, scan_json }
 import ./scan { Scan }
 
 fn with_server(scenario: fn()) {
@@ -23,12 +24,12 @@ fn with_server(scenario: fn()) {
   scenarios.run(main, settings: settings, scenario)
 }
 
-fn try_password(name: Str, password: Str) -> Reply {
-  anonymous().post("/login", "\{\"email\":\"{name}@example.com\",\"password\":\"{password}\"}")
+fn try_login(email: Str, password: Str) -> Reply {
+  anonymous().post("/login", json.object().put("email", email).put("password", password).finish())
 }
 
 fn log_in(name: Str) -> TestClient {
-  as_user(name).with_login(try_password(name, "{name} password"))
+  as_user(name).with_login(try_login("{name}@example.com", "{name} password"))
 }
 
 fn invite(client: TestClient, name: Str) -> Reply {
@@ -71,15 +72,29 @@ fn save_plan(client: TestClient, name: Str = "slide", scan: Str = scan_json) -> 
   client.post("/plans", "\{\"name\":\"{name}\",\"scan\":{scan}}")
 }
 
+// Saves a plan that has to be accepted, and returns its path.
+fn add_plan(client: TestClient, scan: Str = scan_json) -> Text {
+  saved = save_plan(client, scan: scan)
+  expect saved.status() == 201
+  plan_path(saved)
+}
+
+fn plan_path(saved: Reply) -> Text { "/plans/{saved.text_at("id")}" }
+
+fn expect_bad_field(reply: Reply, field: Str, reason: Str) {
+  expect reply.status() == 400 and reply.text_at("field") == field
+  expect reply.text_at("message") == "{field}: {reason}"
+}
+
 test "an invited user gets in once they've chosen a password with the mailed code" with scenarios {
   with_server(() => {
     code = invitation_code("ann")
-    expect try_password("ann", "ann password").status() == 401
+    expect try_login("ann@example.com", "ann password").status() == 401
     expect set_password("x{code}", "ann password").status() == 403
     expect set_password(code, "short").status() == 400
     expect set_password(code, "ann password").status() == 204
     expect set_password(code, "another password").status() == 403
-    expect try_password("ann", "ann password").json_at("is_manager") == "false"
+    expect try_login("ann@example.com", "ann password").json_at("is_manager") == "false"
   })
 }
 
@@ -209,9 +224,9 @@ test "a reset replaces the password and ends old sessions, and the plans stay" w
     expect before.get("/plans").status() == 200
     expect set_password(code, "a new password").status() == 204
     expect before.get("/plans").status() == 401
-    expect try_password(name, "{name} password").status() == 401
+    expect try_login("{name}@example.com", "{name} password").status() == 401
 
-    after = as_user(name).with_login(try_password(name, "a new password"))
+    after = as_user(name).with_login(try_login("{name}@example.com", "a new password"))
     expect after.get("/plans").int_at("plans.size") == 1
   })
 }
@@ -255,7 +270,7 @@ test "a reset code ends after an hour" with scenarios {
     code = reset_code("ann")
     wait(61m)
     expect set_password(code, "a new password").status() == 403
-    expect try_password("ann", "ann password").status() == 200
+    expect try_login("ann@example.com", "ann password").status() == 200
   })
 }
 
@@ -323,7 +338,7 @@ test "when two requests use the same code, only one sets the password" with scen
 
     expect statuses.sorted() == [204, 403]
     for i, status in statuses {
-      expect (try_password("ann", "new password {i}").status() == 200) == (status == 204)
+      expect (try_login("ann@example.com", "new password {i}").status() == 200) == (status == 204)
     }
   })
 }
@@ -356,7 +371,7 @@ test "a removed user can't get back in, and their plans are deleted" with scenar
     expect manager.delete(path).status() == 204 and manager.delete(path).status() == 404
 
     expect ann.get("/plans").status() == 401
-    expect try_password("ann", "ann password").status() == 401
+    expect try_login("ann@example.com", "ann password").status() == 401
     expect set_password(code, "a new password").status() == 403
     expect becomes_true(1m, () => stored_rows("plans").size == 1)
     expect bo.get("/plans").int_at("plans.size") == 1
@@ -379,7 +394,7 @@ fn restart_with_manager(name: Str) {
 test "a successor removes a manager, who stays out even if they're named again" with scenarios {
   with_server(() => {
     (first, ann) = (log_in("manager"), add_user("ann"))
-    tiles_path = "/plans/{save_plan(ann).text_at("id")}/tiles"
+    tiles_path = "{add_plan(ann)}/tiles"
     tiles = ann.get(tiles_path).body
     expect save_plan(first).status() == 201
     code = reset_code("manager")
@@ -395,7 +410,7 @@ test "a successor removes a manager, who stays out even if they're named again" 
       if named is some(name) { restart_with_manager(name) }
       expect first.get("/users").status() == 401
       expect set_password(code, "manager password").status() == 403
-      expect try_password("manager", "{named else "manager"} password").status() == 401
+      expect try_login("manager@example.com", "{named else "manager"} password").status() == 401
 
       users = second.get("/users")
       expect users.int_at("users.size") == 2 and not users.contains("manager@")
@@ -404,10 +419,6 @@ test "a successor removes a manager, who stays out even if they're named again" 
       expect ann.get(tiles_path).body == tiles
     }
   })
-}
-
-fn try_address(email: Str, password: Str) -> Reply {
-  anonymous().post("/login", json.object().put("email", email).put("password", password).finish())
 }
 
 // Adds a manager with this address, and returns a later one, who has removed everyone else.
@@ -424,7 +435,7 @@ fn expect_to_stay_out(email: Str, only_manager: TestClient) {
   start(["MANAGER_EMAIL={email}", "MANAGER_PASSWORD=removed password"])
   expect since.was_logged("WARNING: no working admin")
   expect only_manager.get("/users").int_at("users.size") == 1
-  expect try_address(email, "removed password").status() == 401
+  expect try_login(email, "removed password").status() == 401
 }
 
 test "a removed manager stays out when their accented address is spelled another way"
@@ -469,12 +480,12 @@ test "a restart adds a manager only if signing in wouldn't have taken them for t
     removed = "m{name[in_name.removed]}@lab{domain[in_domain.removed]}.org"
     named = "m{name[in_name.named]}@lab{domain[in_domain.named]}.org"
     start(["MANAGER_EMAIL={removed}", "MANAGER_PASSWORD=removed password"])
-    is_same = try_address(named, "removed password").status() == 200
+    is_same = try_login(named, "removed password").status() == 200
 
     second = remove_manager_at(removed)
     if is_same { return expect_to_stay_out(named, second) }
     start(["MANAGER_EMAIL={named}", "MANAGER_PASSWORD=another password"])
-    expect try_address(named, "another password").json_at("is_manager") == "true"
+    expect try_login(named, "another password").json_at("is_manager") == "true"
   })
 }
 
@@ -494,7 +505,7 @@ test "a manager who can't remove a manager is told who can" with scenarios {
 test "a successor does all that a manager does, and sees nobody's plans" with scenarios {
   with_server(() => {
     ann = add_user("ann")
-    path = "/plans/{save_plan(ann).text_at("id")}"
+    path = add_plan(ann)
     restart_with_manager("second")
     expect set_password(reset_code("second"), "second password").status() == 204
 
@@ -510,7 +521,7 @@ test "naming a user in MANAGER_EMAIL doesn't make them a manager" with scenarios
     _ = (add_user("ann"), invitation_code("bo"))
     restart_with_manager(each("ann", "bo"))
     expect log_in("ann").get("/users").status() == 403
-    expect try_password("bo", "bo password").status() == 401
+    expect try_login("bo@example.com", "bo password").status() == 401
     expect log_in("manager").get("/users").body.count(`"is_manager":true`) == 1
   })
 }
@@ -541,7 +552,7 @@ test "a manager can be removed only by a later one, whatever came before" (steps
       match step {
         :restart_naming(person) => {
           restart_with_manager("m{person}")
-          login = try_password("m{person}", "m{person} password")
+          login = try_login("m{person}@example.com", "m{person} password")
           expect login.status() == if removed.has(person) { 401 } else { 200 }
           if named.has(person) { continue }
           named.push(person)
@@ -587,7 +598,7 @@ test "when three managers try to remove each other at once, the latest is left" 
 test "the manager can't see or delete a user's plan" with scenarios {
   with_server(() => {
     (manager, ann) = (log_in("manager"), add_user("ann"))
-    path = "/plans/{save_plan(ann).text_at("id")}"
+    path = add_plan(ann)
     expect manager.get(path).status() == 404 and manager.get("{path}/tiles").status() == 404
     expect manager.delete(path).status() == 404
     expect manager.get("/plans").int_at("plans.size") == 0
@@ -649,17 +660,14 @@ test "a scan that makes no sense is refused, and isn't saved" with scenarios {
   })
 }
 
-fn expect_too_many_places(reply: Reply, field: Str) {
-  expect reply.status() == 400 and reply.text_at("field") == field
-  expect reply.text_at("message") == "{field}: must have at most 3 decimal places"
-}
+const too_fine = "must have at most 3 decimal places"
 
 test "a length with too many decimal places is told that the limit is three" with scenarios {
   with_server(() => {
     ann = add_user("ann")
     for z in ["50.1234", "50.12345", "50.123456789012345", "5.012345e1"] {
       refused = save_plan(ann, scan: scan_json.replace(`"z":50`, "\"z\":{z}"))
-      expect_too_many_places(refused, "scan.focus_points[0].z")
+      expect_bad_field(refused, "scan.focus_points[0].z", too_fine)
     }
 
     for z in ["50.123", "50.12300"] {
@@ -667,7 +675,7 @@ test "a length with too many decimal places is told that the limit is three" wit
     }
 
     wide = scan_json.replace(`"width":100`, `"width":100.00000000000001`)
-    expect_too_many_places(save_plan(ann, scan: wide), "scan.field_of_view.width")
+    expect_bad_field(save_plan(ann, scan: wide), "scan.field_of_view.width", too_fine)
   })
 }
 
@@ -711,7 +719,7 @@ test "a length's value decides the answer, whichever it is and however it's writ
             expect reply.json_at("scan.{field}".replace("[", ".").replace("]", ""))
               == "{whole}.{"0".repeat(place - 1)}1{"0".repeat(4 - place)}"
           } else {
-            expect_too_many_places(reply, "scan.{field}")
+            expect_bad_field(reply, "scan.{field}", too_fine)
           }
         }
       }
@@ -755,7 +763,7 @@ test "a plan says how many tiles it takes, and too many are refused" with scenar
 
     huge = scan_json.replace(`"width":280,"height":150`, `"width":100000,"height":100000`)
     refused = save_plan(ann, scan: huge)
-    expect refused.status() == 422 and refused.text_at("error") == "too_many_tiles"
+    expect is_refused(refused, "too_many_tiles")
     expect ann.get("/plans").int_at("plans.size") == 1
   })
 }
@@ -771,7 +779,7 @@ test "a plan gives its range of focus heights, and is refused if it has none" wi
       (`"x":-1000000,"y":0.001`, "focus_out_of_range"),
     ] {
       refused = save_plan(ann, scan: scan_json.replace(`"x":0,"y":100`, point))
-      expect refused.status() == 422 and refused.text_at("error") == code
+      expect is_refused(refused, code)
     }
 
     expect ann.get("/plans").int_at("plans.size") == 1
@@ -786,10 +794,6 @@ fn sloping(x: Str, z: Str) -> Text {
     .replace(`"z":48`, `"z":0`)
 }
 
-fn is_beyond_margin(reply: Reply) -> Bool {
-  reply.status() == 422 and reply.text_at("error") == "focus_beyond_margin"
-}
-
 const nearly_in_line = """
   \{"region":\{"x":0,"y":0,"width":10000,"height":10000},
   "field_of_view":\{"width":1000,"height":1000},"overlap":100,
@@ -801,13 +805,13 @@ test "heights far from the measured ones are refused, unless the margin allows t
   with_server(() => {
     ann = add_user("ann")
     refused = save_plan(ann, scan: nearly_in_line)
-    expect is_beyond_margin(refused)
+    expect is_refused(refused, "focus_beyond_margin")
     expect refused.text_at("message")
       == "The tiles' focus heights would be -4450 to 4550 µm, and the allowed range is -50 to 151 µm."
         + " Measure points nearer the region's corners."
 
     start(["FOCUS_MARGIN=4499.999"])
-    expect is_beyond_margin(save_plan(ann, scan: nearly_in_line))
+    expect is_refused(save_plan(ann, scan: nearly_in_line), "focus_beyond_margin")
     expect ann.get("/plans").int_at("plans.size") == 0
 
     start(["FOCUS_MARGIN=4500"])
@@ -824,7 +828,10 @@ test "the margin is 100 if it isn't set, and exactly that is accepted, above or 
     for (sign, field) in [("", "highest_z"), ("-", "lowest_z")] {
       saved = save_plan(ann, scan: sloping("130", "{sign}130"))
       expect saved.status() == 201 and saved.json_at(field) == "{sign}230.0000"
-      expect is_beyond_margin(save_plan(ann, scan: sloping("129.999", "{sign}129.999")))
+      expect is_refused(
+        save_plan(ann, scan: sloping("129.999", "{sign}129.999")),
+        "focus_beyond_margin",
+      )
     }
 
     expect stored_rows("plans").size == 2
@@ -838,7 +845,7 @@ test "a height is rounded before it's compared with the margin" with scenarios {
 
     // The last column is at 0.00104545… in the first of these, and at 0.00105504… in the second.
     expect save_plan(ann, scan: sloping("220", "{sign}0.001")).status() == 201
-    expect is_beyond_margin(save_plan(ann, scan: sloping("218", "{sign}0.001")))
+    expect is_refused(save_plan(ann, scan: sloping("218", "{sign}0.001")), "focus_beyond_margin")
   })
 }
 
@@ -847,7 +854,7 @@ test "a height that's beyond a metre is refused for that, and not for the margin
     another_point = each("", `,{"x":0,"y":100,"z":5000}`)  // This one disagrees, too.
     scan = sloping("0.001", "10").replace("}]}", "}{another_point}]}")
     refused = save_plan(add_user("ann"), scan: scan)
-    expect refused.status() == 422 and refused.text_at("error") == "focus_out_of_range"
+    expect is_refused(refused, "focus_out_of_range")
   })
 }
 
@@ -855,14 +862,14 @@ test "a saved plan gives the same replies after the margin has been narrowed" wi
   with_server(() => {
     (ann, steep) = (add_user("ann"), sloping("130", "130"))
     saved = save_plan(ann.with_header("idempotency-key", "k"), scan: steep)
-    path = "/plans/{saved.text_at("id")}"
+    path = plan_path(saved)
     tiles = ann.get("{path}/tiles")
     expect tiles.int_at("tiles.size") == 6
 
     start(["FOCUS_MARGIN=0"])
     expect ann.get(path).body == saved.body and ann.get("{path}/tiles").body == tiles.body
     expect save_plan(ann.with_header("idempotency-key", "k"), scan: steep).body == saved.body
-    expect is_beyond_margin(save_plan(ann, scan: steep))
+    expect is_refused(save_plan(ann, scan: steep), "focus_beyond_margin")
 
     level = save_plan(ann)
     expect level.status() == 201
@@ -873,7 +880,7 @@ test "a saved plan gives the same replies after the margin has been narrowed" wi
 test "a rerun gives the same tiles, even after a restart" with scenarios {
   with_server(() => {
     ann = add_user("ann")
-    path = "/plans/{save_plan(ann).text_at("id")}/tiles"
+    path = "{add_plan(ann)}/tiles"
     first = ann.get(path)
     expect first.int_at("tiles.size") == 6
     expect first.json_at("tiles.3") == `{"row":1,"column":2,"x":230.0000,"y":110.0000,"z":50.1000}`
@@ -888,7 +895,7 @@ test "a rerun gives the same tiles, even after a restart" with scenarios {
 test "a stretch has just the tiles that were asked for, and the whole plan's size" with scenarios {
   with_server(() => {
     ann = add_user("ann")
-    path = "/plans/{save_plan(ann).text_at("id")}/tiles"
+    path = "{add_plan(ann)}/tiles"
     expect ann.get("{path}?first=2&count=2").body
       == `{"name":"slide","rows":2,"columns":3,"tiles":[`
         + `{"row":0,"column":2,"x":230.0000,"y":40.0000,"z":51.5000},`
@@ -903,7 +910,7 @@ test "a stretch has just the tiles that were asked for, and the whole plan's siz
 test "a bad stretch gets 400, but only for the plan's owner" with scenarios {
   with_server(() => {
     (manager, ann, bo) = (log_in("manager"), add_user("ann"), add_user("bo"))
-    path = "/plans/{save_plan(ann).text_at("id")}/tiles"
+    path = "{add_plan(ann)}/tiles"
     for query in [
       "first=5&count=2",
       "first=6&count=1",
@@ -934,7 +941,7 @@ test "a user reads back their scan, and nobody else can read or delete it" with 
   with_server(() => {
     (ann, bo) = (add_user("ann"), add_user("bo"))
     saved = save_plan(ann)
-    path = "/plans/{saved.text_at("id")}"
+    path = plan_path(saved)
     expect bo.get(path).status() == 404 and bo.delete(path).status() == 404
     expect bo.get("/plans").int_at("plans.size") == 0
     expect ann.get(path).body == saved.body
@@ -958,7 +965,7 @@ test "plans are listed in pages, newest first" with scenarios {
 test "a deleted plan's id isn't given to a later one" with scenarios {
   with_server(() => {
     ann = add_user("ann")
-    path = "/plans/{save_plan(ann).text_at("id")}"
+    path = add_plan(ann)
     expect ann.delete(path).status() == 204
     kill()
     start([])
@@ -970,7 +977,7 @@ test "a deleted plan's id isn't given to a later one" with scenarios {
 test "when two requests delete the same plan, only one succeeds" with scenarios {
   with_server(() => {
     ann = add_user("ann")
-    path = "/plans/{save_plan(ann).text_at("id")}"
+    path = add_plan(ann)
     statuses = simulate(only: [], () => tasks.map_index(2, _ => ann.delete(path).status()))
     expect statuses.has(204) and statuses.has(404)
     expect ann.get(path).status() == 404
@@ -1072,8 +1079,7 @@ test "only a manager replaces or removes an instrument, which keeps its id and i
 // Adding this instrument, and replacing the one at `path` with it, both get this 400.
 fn expect_bad_instrument(manager: TestClient, path: Str, body: Str, field: Str, reason: Str) {
   for reply in [manager.post("/instruments", body), manager.put(path, body)] {
-    expect reply.status() == 400 and reply.text_at("field") == field
-    expect reply.text_at("message") == "{field}: {reason}"
+    expect_bad_field(reply, field, reason)
   }
 }
 
@@ -1082,7 +1088,6 @@ test "a bad instrument is told which field is wrong, and changes nothing" with s
     manager = log_in("manager")
     path = "/instruments/{add_instrument(manager)}"
     listed = manager.get("/instruments").body
-    too_fine = "must have at most 3 decimal places"
     for (good, bad, field, reason) in [
       (`"name":"A",`, "", "name", "is needed"),
       (`"min":0,`, "", "x.min", "is needed"),
@@ -1164,9 +1169,16 @@ test "an instrument outlasts the manager who added it" with scenarios {
   })
 }
 
-// `plan` is a path, and `instrument` is an id.
-fn get_bookings(client: TestClient, plan: Str, instrument: Str, exposure_ms: Int) -> Reply {
-  client.get("{plan}/bookings?instrument={instrument}&exposure_ms={exposure_ms}")
+// `plan` is a path, and `instrument` is an id. `first` is text, so that it can be a bad one.
+fn get_bookings(
+  client: TestClient,
+  plan: Str,
+  instrument: Str,
+  exposure_ms: Int,
+  first: Str? = none,
+) -> Reply {
+  rest = if first is some(place) { "&first={place}" } else { "" }
+  client.get("{plan}/bookings?instrument={instrument}&exposure_ms={exposure_ms}{rest}")
 }
 
 fn is_refused(reply: Reply, code: Str) -> Bool {
@@ -1176,7 +1188,7 @@ fn is_refused(reply: Reply, code: Str) -> Bool {
 test "bookings use the instrument as it is now, and save nothing" with scenarios {
   with_server(() => {
     (manager, ann) = (log_in("manager"), add_user("ann"))
-    (plan, a) = ("/plans/{save_plan(ann).text_at("id")}", add_instrument(manager))
+    (plan, a) = (add_plan(ann), add_instrument(manager))
     stored = (stored_rows("plans"), stored_rows("instruments"))
     expect get_bookings(ann, plan, a, 1000).body
       == `{"bookings":[{"first":0,"count":6,"duration_ms":66934,"minutes":2}],"total_minutes":2}`
@@ -1194,7 +1206,7 @@ test "bookings use the instrument as it is now, and save nothing" with scenarios
 test "bookings get 400 for a bad parameter, and then 404 for all but the owner" with scenarios {
   with_server(() => {
     (manager, ann, bo) = (log_in("manager"), add_user("ann"), add_user("bo"))
-    (plan, a) = ("/plans/{save_plan(ann).text_at("id")}", add_instrument(manager))
+    (plan, a) = (add_plan(ann), add_instrument(manager))
     for (query, field) in [
       ("exposure_ms=1000", "instrument"),
       ("instrument=&exposure_ms=1000", "instrument"),
@@ -1223,42 +1235,32 @@ test "bookings get 400 for a bad parameter, and then 404 for all but the owner" 
   })
 }
 
-const snug_instrument = """
-  \{"name":"A",
-  "x":\{"min":50,"max":230,"speed":900},
-  "y":\{"min":40,"max":110,"speed":300},
-  "z":\{"min":48.3,"max":51.5,"speed":100},
-  "settle_ms":50,"setup_minutes":1,"slot_minutes":1,"max_slots":2}
-  """
-
 test "a plan that's beyond an instrument's travel gets no bookings, and doesn't change"
     with scenarios {
   with_server(() => {
     (manager, ann) = (log_in("manager"), add_user("ann"))
-    plan = "/plans/{save_plan(ann).text_at("id")}"
+    plan = add_plan(ann)
     replies = (ann.get(plan).body, ann.get("{plan}/tiles").body)
-    a = add_instrument(manager, snug_instrument)
+    snug = samples.snug_instrument()
+    a = add_instrument(manager, json.encode(snug))
     expect get_bookings(ann, plan, a, 1000).int_at("bookings.0.duration_ms") == 66_934
 
-    for (limit, moved, axis) in [
-      ("50", "50.001", "x"),
-      ("230", "229.999", "x"),
-      ("40", "40.001", "y"),
-      ("110", "109.999", "y"),
-      ("48.3", "48.301", "z"),
-      ("51.5", "51.499", "z"),
+    for (axis, narrower) in [
+      ("x", Instrument { ..snug, x: narrowed(snug.x, :low) }),
+      ("x", Instrument { ..snug, x: narrowed(snug.x, :high) }),
+      ("y", Instrument { ..snug, y: narrowed(snug.y, :low) }),
+      ("y", Instrument { ..snug, y: narrowed(snug.y, :high) }),
+      ("z", Instrument { ..snug, z: narrowed(snug.z, :low) }),
+      ("z", Instrument { ..snug, z: narrowed(snug.z, :high) }),
     ] {
-      narrower = snug_instrument
-        .replace(":{limit},\"m", ":{moved},\"m")
-        .replace(":{limit},\"sp", ":{moved},\"sp")
-      expect manager.put("/instruments/{a}", narrower).status() == 200
+      expect manager.put("/instruments/{a}", json.encode(narrower)).status() == 200
       refused = get_bookings(ann, plan, a, 1000)
       expect is_refused(refused, "beyond_travel") and refused.contains("Along {axis},")
       expect (ann.get(plan).body, ann.get("{plan}/tiles").body) == replies
     }
 
-    both = snug_instrument.replace("110", "109.999").replace("48.3", "48.301")
-    expect manager.put("/instruments/{a}", both).status() == 200
+    both = Instrument { ..snug, y: narrowed(snug.y, :high), z: narrowed(snug.z, :low) }
+    expect manager.put("/instruments/{a}", json.encode(both)).status() == 200
     refused = get_bookings(ann, plan, a, 59_951)
     expect is_refused(refused, "beyond_travel")
     expect refused.text_at("message")
@@ -1270,18 +1272,10 @@ test "a plan that's beyond an instrument's travel gets no bookings, and doesn't 
   })
 }
 
-fn one_row(width: Int) -> Text {
-  """
-    \{"region":\{"x":0,"y":0,"width":{width},"height":1},
-    "field_of_view":\{"width":1,"height":1},"overlap":0,
-    "focus_points":[\{"x":0,"y":0,"z":50},\{"x":100,"y":0,"z":50},\{"x":0,"y":1,"z":50}]}
-    """
-}
-
 test "a plan that needs over 100 bookings is saved, and its bookings are refused" with scenarios {
   with_server(() => {
     (a, ann) = (add_instrument(log_in("manager")), add_user("ann"))
-    plans = [100, 101].map(width => "/plans/{save_plan(ann, scan: one_row(width)).text_at("id")}")
+    plans = [100, 101].map(columns => add_plan(ann, flat_scan_json(rows: 1, columns: columns)))
     most = get_bookings(ann, plans[0], a, 59_950)
     expect most.int_at("bookings.size") == 100 and most.int_at("total_minutes") == 200
     expect is_refused(get_bookings(ann, plans[1], a, 59_950), "too_long")
@@ -1306,7 +1300,7 @@ const slide_scanner = """
 test "a whole slide takes two bookings, whose tiles together are the plan's" with scenarios {
   with_server(() => {
     (b, ann) = (add_instrument(log_in("manager"), slide_scanner), add_user("ann"))
-    plan = "/plans/{save_plan(ann, scan: slide_scan).text_at("id")}"
+    plan = add_plan(ann, slide_scan)
     expect get_bookings(ann, plan, b, 1200).body
       == `{"bookings":[{"first":0,"count":10251,"duration_ms":14233800,"minutes":240},`
         + `{"first":10251,"count":6030,"duration_ms":8619870,"minutes":150}],"total_minutes":390}`
@@ -1324,7 +1318,7 @@ test "a whole slide takes two bookings, whose tiles together are the plan's" wit
 test "a slide's bookings end at the ends of rows, unless that would cost a booking" with scenarios {
   with_server(() => {
     (b, ann) = (add_instrument(log_in("manager"), slide_scanner), add_user("ann"))
-    plan = "/plans/{save_plan(ann, scan: slide_scan).text_at("id")}"
+    plan = add_plan(ann, slide_scan)
     expect get_bookings(ann, plan, b, 2000).body
       == `{"bookings":[{"first":0,"count":6432,"duration_ms":14300130,"minutes":240},`
         + `{"first":6432,"count":6432,"duration_ms":14300130,"minutes":240},`
@@ -1337,16 +1331,6 @@ test "a slide's bookings end at the ends of rows, unless that would cost a booki
       == `{"bookings":[{"first":0,"count":8165,"duration_ms":14398820,"minutes":240},`
         + `{"first":8165,"count":8116,"duration_ms":14316010,"minutes":240}],"total_minutes":480}`
   })
-}
-
-fn bookings_from(
-  client: TestClient,
-  plan: Str,
-  instrument: Str,
-  exposure_ms: Int,
-  first: Str,
-) -> Reply {
-  client.get("{plan}/bookings?instrument={instrument}&exposure_ms={exposure_ms}&first={first}")
 }
 
 // Gives each booking as (first, count, duration_ms, minutes).
@@ -1366,29 +1350,29 @@ test "after the instrument has changed, a slide carries on from where it left of
   with_server(() => {
     (manager, ann) = (log_in("manager"), add_user("ann"))
     b = add_instrument(manager, slide_scanner)
-    plan = "/plans/{save_plan(ann, scan: slide_scan).text_at("id")}"
+    plan = add_plan(ann, slide_scan)
     expect get_bookings(ann, plan, b, 1200).int_at("bookings.0.count") == 10_251
 
     quicker = slide_scanner.replace(`"settle_ms":100`, `"settle_ms":50`)
     expect manager.put("/instruments/{b}", quicker).status() == 200
-    rest = bookings_from(ann, plan, b, 1200, "10251")
+    rest = get_bookings(ann, plan, b, 1200, "10251")
     expect bookings_in(rest) == [(10_251, 6030, 8_318_370, 150)]
     expect rest.int_at("total_minutes") == 150
 
     whole = get_bookings(ann, plan, b, 1200)
     expect bookings_in(whole) == [(0, 10_653, 14_235_810, 240), (10_653, 5628, 7_803_810, 135)]
-    expect bookings_from(ann, plan, b, 1200, "0").body == whole.body
+    expect get_bookings(ann, plan, b, 1200, "0").body == whole.body
   })
 }
 
 test "bookings from partway along a row keep the plan's rows and places" with scenarios {
   with_server(() => {
     (a, ann) = (add_instrument(log_in("manager")), add_user("ann"))
-    plan = "/plans/{save_plan(ann).text_at("id")}"
-    expect bookings_in(bookings_from(ann, plan, a, 15_000, "1"))
+    plan = add_plan(ann)
+    expect bookings_in(get_bookings(ann, plan, a, 15_000, "1"))
       == [(1, 2, 90_200, 2), (3, 3, 105_350, 2)]
-    expect bookings_in(bookings_from(ann, plan, a, 15_000, "5")) == [(5, 1, 75_050, 2)]
-    expect bookings_in(bookings_from(ann, plan, a, 29_000, "2"))
+    expect bookings_in(get_bookings(ann, plan, a, 15_000, "5")) == [(5, 1, 75_050, 2)]
+    expect bookings_in(get_bookings(ann, plan, a, 29_000, "2"))
       == [(2, 2, 118_334, 2), (4, 2, 118_200, 2)]
   })
 }
@@ -1397,23 +1381,23 @@ test "a bad first gets 400 before the 404s, and one beyond the last tile after t
     with scenarios {
   with_server(() => {
     (a, ann, bo) = (add_instrument(log_in("manager")), add_user("ann"), add_user("bo"))
-    plan = "/plans/{save_plan(ann).text_at("id")}"
+    plan = add_plan(ann)
     for first in ["-1", "1.5", "", "1&first=1"] {
       for client in [ann, bo] {
-        refused = bookings_from(client, plan, a, 15_000, first)
+        refused = get_bookings(client, plan, a, 15_000, first)
         expect refused.status() == 400 and refused.text_at("field") == "first"
       }
     }
 
     for first in ["6", "7", "{Int.max_value()}"] {
       // This exposure would be refused as too long.
-      refused = bookings_from(ann, plan, a, 59_951, first)
+      refused = get_bookings(ann, plan, a, 59_951, first)
       expect refused.status() == 400 and refused.text_at("field") == "first"
 
-      unknown = bookings_from(ann, "/plans/unknown", a, 15_000, first)
+      unknown = get_bookings(ann, "/plans/unknown", a, 15_000, first)
       expect unknown.status() == 404
-      expect bookings_from(bo, plan, a, 15_000, first).body == unknown.body
-      expect bookings_from(ann, plan, "unknown", 15_000, first).status() == 404
+      expect get_bookings(bo, plan, a, 15_000, first).body == unknown.body
+      expect get_bookings(ann, plan, "unknown", 15_000, first).status() == 404
     }
   })
 }
@@ -1422,15 +1406,14 @@ test "only the tiles from first on have to be within travel, and to fit in 100 b
     with scenarios {
   with_server(() => {
     (manager, ann) = (log_in("manager"), add_user("ann"))
-    plan = "/plans/{save_plan(ann).text_at("id")}"
+    plan = add_plan(ann)
     short = add_instrument(manager, instrument_json.replace(`"y":{"min":0`, `"y":{"min":100`))
-    expect is_refused(bookings_from(ann, plan, short, 15_000, "2"), "beyond_travel")
-    expect bookings_in(bookings_from(ann, plan, short, 15_000, "3")) == [(3, 3, 105_350, 2)]
+    expect is_refused(get_bookings(ann, plan, short, 15_000, "2"), "beyond_travel")
+    expect bookings_in(get_bookings(ann, plan, short, 15_000, "3")) == [(3, 3, 105_350, 2)]
 
-    (row, a) =
-      ("/plans/{save_plan(ann, scan: one_row(101)).text_at("id")}", add_instrument(manager))
-    expect is_refused(bookings_from(ann, row, a, 59_950, "0"), "too_long")
-    expect bookings_in(bookings_from(ann, row, a, 59_950, "1"))
+    (row, a) = (add_plan(ann, flat_scan_json(rows: 1, columns: 101)), add_instrument(manager))
+    expect is_refused(get_bookings(ann, row, a, 59_950, "0"), "too_long")
+    expect bookings_in(get_bookings(ann, row, a, 59_950, "1"))
       == List.filled_by(100, i => (i + 1, 1, 120_000, 2))
   })
 }
@@ -1444,7 +1427,7 @@ test "whoever asks again after each booking images every tile once, however the 
   with_server(() => {
     (manager, ann) = (log_in("manager"), add_user("ann"))
     twelve_tiles = scan_json.replace(`"height":150`, `"height":290`)
-    plan = "/plans/{save_plan(ann, scan: twelve_tiles).text_at("id")}"
+    plan = add_plan(ann, twelve_tiles)
     a = add_instrument(manager)
 
     var imaged = List<Text>(), done = 0
@@ -1453,7 +1436,7 @@ test "whoever asks again after each booking images every tile once, however the 
       changed = instrument_json.replace(`"settle_ms":50`, "\"settle_ms\":{settle_ms}")
       expect manager.put("/instruments/{a}", changed).status() == 200
 
-      (first, count, _, _) = bookings_in(bookings_from(ann, plan, a, 11_000, "{done}"))[0]
+      (first, count, _, _) = bookings_in(get_bookings(ann, plan, a, 11_000, "{done}"))[0]
       imaged.push(ann.get("{plan}/tiles?first={first}&count={count}").json_at("tiles"))
       done += count
     }
@@ -1471,7 +1454,7 @@ test "a misspelt stretch gets 400 for its first unknown name, but only for the p
     with scenarios {
   with_server(() => {
     (ann, bo) = (add_user("ann"), add_user("bo"))
-    path = "/plans/{save_plan(ann).text_at("id")}/tiles"
+    path = "{add_plan(ann)}/tiles"
     for (query, name) in [
       ("start=3&limit=3", "start"),
       ("First=3&Count=3", "First"),
@@ -1494,7 +1477,7 @@ test "a misspelt stretch gets 400 for its first unknown name, but only for the p
 test "bookings get 400 for an unknown name, ahead of any other refusal" with scenarios {
   with_server(() => {
     (a, ann, bo) = (add_instrument(log_in("manager")), add_user("ann"), add_user("bo"))
-    path = "/plans/{save_plan(ann).text_at("id")}/bookings?instrument={a}"
+    path = "{add_plan(ann)}/bookings?instrument={a}"
     for client in [ann, bo] {
       expect_unknown_name(client.get("{path}&exposure_ms=15000&first=3&count=3"), "count")
       expect_unknown_name(client.get("{path}&exposure=15000"), "exposure")
@@ -1510,7 +1493,7 @@ test "tiles and bookings never ignore a parameter, whatever it's called and wher
 ) with scenarios {
   with_server(() => {
     (a, ann) = (add_instrument(log_in("manager")), add_user("ann"))
-    plan = "/plans/{save_plan(ann).text_at("id")}"
+    plan = add_plan(ann)
     added = name.percent_encode() + if has_value { "=1" } else { "" }
     for (route, good) in [
       ("tiles", "first=3&count=3"),
@@ -1575,7 +1558,7 @@ test "a wider margin raises the limit on focus points, and a saved plan outlasts
     start(["FOCUS_MARGIN=4000"])
     saved = save_plan(ann, scan: mistyped)
     expect saved.json_at("lowest_z") == "3994.0144" and saved.json_at("highest_z") == "4011.9856"
-    plan = "/plans/{saved.text_at("id")}"
+    plan = plan_path(saved)
     paths = [plan, "{plan}/tiles", "{plan}/bookings?instrument={b}&exposure_ms=1200"]
     replies = paths.map(path => ann.get(path))
 
@@ -1591,7 +1574,7 @@ test "bookings that are asked for while the instrument changes come from one ver
     with scenarios {
   with_server(() => {
     (manager, ann) = (log_in("manager"), add_user("ann"))
-    (plan, a) = ("/plans/{save_plan(ann).text_at("id")}", add_instrument(manager))
+    (plan, a) = (add_plan(ann), add_instrument(manager))
     before = get_bookings(ann, plan, a, 1000).body
 
     // Its speed would show in any bookings that were let through by the old limits.
@@ -1622,7 +1605,7 @@ test "no refusal has just its code for a message, whoever sends what to which ro
     with scenarios {
   with_server(() => {
     (manager, ann) = (log_in("manager"), add_user("ann"))
-    (code, plan) = (invitation_code("bo"), "/plans/{save_plan(ann).text_at("id")}")
+    (code, plan) = (invitation_code("bo"), add_plan(ann))
     paths = [
       "/login",
       "/password",
