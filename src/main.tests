@@ -10,10 +10,15 @@ import server/scenarios {
 }
 import server/two_worlds
 import ./instrument { Instrument }
-import ./samples { flat_scan_json, instrument_json, narrowed, scan_json }
+import ./samples { flat_scan_json, instrument_json, narrowed, scan_json, slide_scan, slide_scanner }
 import ./scan { Scan }
+import ./scenes/helpers {
+  add_instrument, add_plan, add_user, expect_bad_field, forgot_password, get_bookings,
+  invitation_code, invite, is_refused, log_in, mailed_code, plan_path, reset_code,
+  restart_with_manager, save_plan, set_password, too_fine, try_login, user_path,
+}
 
-fn with_server(scenario: fn()) {
+pub fn with_server(scenario: fn()) {
   settings = [
     "SMTP={mail_relay_address("smtp")}",
     "MAIL_FROM=facility@example.com",
@@ -22,68 +27,6 @@ fn with_server(scenario: fn()) {
   ]
 
   scenarios.run(main, settings: settings, scenario)
-}
-
-fn try_login(email: Str, password: Str) -> Reply {
-  anonymous().post("/login", json.object().put("email", email).put("password", password).finish())
-}
-
-fn log_in(name: Str) -> TestClient {
-  as_user(name).with_login(try_login("{name}@example.com", "{name} password"))
-}
-
-fn invite(client: TestClient, name: Str) -> Reply {
-  client.post("/users", "\{\"email\":\"{name}@example.com\"}")
-}
-
-fn set_password(code: Str, password: Str) -> Reply {
-  anonymous().post("/password", "\{\"code\":\"{code}\",\"password\":\"{password}\"}")
-}
-
-// Waits for a mail to this user, and returns the code in the latest.
-fn mailed_code(since: Checkpoint, name: Str) -> Text {
-  to = "MAIL {name}@example.com"
-  expect becomes_true(20s, () => not since.outgoing_calls(to).is_empty())
-  last_as_reply(since.outgoing_calls(to)).body.words().last() else panic("the mail is empty")
-}
-
-fn invitation_code(name: Str) -> Text {
-  since = checkpoint()
-  expect invite(log_in("manager"), name).status() == 201
-  mailed_code(since, name)
-}
-
-fn forgot_password(name: Str) -> Reply {
-  anonymous().post("/password/forgot", "\{\"email\":\"{name}@example.com\"}")
-}
-
-fn reset_code(name: Str) -> Text {
-  since = checkpoint()
-  expect forgot_password(name).status() == 202
-  mailed_code(since, name)
-}
-
-fn add_user(name: Str) -> TestClient {
-  expect set_password(invitation_code(name), "{name} password").status() == 204
-  log_in(name)
-}
-
-fn save_plan(client: TestClient, name: Str = "slide", scan: Str = scan_json) -> Reply {
-  client.post("/plans", "\{\"name\":\"{name}\",\"scan\":{scan}}")
-}
-
-// Saves a plan that has to be accepted, and returns its path.
-fn add_plan(client: TestClient, scan: Str = scan_json) -> Text {
-  saved = save_plan(client, scan: scan)
-  expect saved.status() == 201
-  plan_path(saved)
-}
-
-fn plan_path(saved: Reply) -> Text { "/plans/{saved.text_at("id")}" }
-
-fn expect_bad_field(reply: Reply, field: Str, reason: Str) {
-  expect reply.status() == 400 and reply.text_at("field") == field
-  expect reply.text_at("message") == "{field}: {reason}"
 }
 
 test "an invited user gets in once they've chosen a password with the mailed code" with scenarios {
@@ -358,10 +301,6 @@ test "the manager lists users in pages, and sees who has yet to accept" with sce
   })
 }
 
-fn user_path(manager: TestClient, position: Int) -> Text {
-  "/users/{manager.get("/users").text_at("users.{position}.id")}"
-}
-
 test "a removed user can't get back in, and their plans are deleted" with scenarios {
   with_server(() => {
     (manager, ann, bo) = (log_in("manager"), add_user("ann"), add_user("bo"))
@@ -385,10 +324,6 @@ test "the manager can withdraw an invitation, and can't remove themselves" with 
     expect set_password(code, "typo password").status() == 403
     expect manager.delete(user_path(manager, 0)).status() == 403
   })
-}
-
-fn restart_with_manager(name: Str) {
-  start(["MANAGER_EMAIL={name}@example.com", "MANAGER_PASSWORD={name} password"])
 }
 
 test "a successor removes a manager, who stays out even if they're named again" with scenarios {
@@ -659,8 +594,6 @@ test "a scan that makes no sense is refused, and isn't saved" with scenarios {
     expect stored_rows("plans").is_empty()
   })
 }
-
-const too_fine = "must have at most 3 decimal places"
 
 test "a length with too many decimal places is told that the limit is three" with scenarios {
   with_server(() => {
@@ -1007,13 +940,6 @@ test "whatever fails, an acknowledged plan is kept and a retry doesn't save it t
   })
 }
 
-// Returns the new instrument's id.
-fn add_instrument(manager: TestClient, body: Str = instrument_json) -> Text {
-  added = manager.post("/instruments", body)
-  expect added.status() == 201
-  added.text_at("id")
-}
-
 test "a manager adds an instrument, and every user can read it" with scenarios {
   with_server(() => {
     (manager, ann) = (log_in("manager"), add_user("ann"))
@@ -1169,22 +1095,6 @@ test "an instrument outlasts the manager who added it" with scenarios {
   })
 }
 
-// `plan` is a path, and `instrument` is an id. `first` is text, so that it can be a bad one.
-fn get_bookings(
-  client: TestClient,
-  plan: Str,
-  instrument: Str,
-  exposure_ms: Int,
-  first: Str? = none,
-) -> Reply {
-  rest = if first is some(place) { "&first={place}" } else { "" }
-  client.get("{plan}/bookings?instrument={instrument}&exposure_ms={exposure_ms}{rest}")
-}
-
-fn is_refused(reply: Reply, code: Str) -> Bool {
-  reply.status() == 422 and reply.text_at("error") == code
-}
-
 test "bookings use the instrument as it is now, and save nothing" with scenarios {
   with_server(() => {
     (manager, ann) = (log_in("manager"), add_user("ann"))
@@ -1281,21 +1191,6 @@ test "a plan that needs over 100 bookings is saved, and its bookings are refused
     expect is_refused(get_bookings(ann, plans[1], a, 59_950), "too_long")
   })
 }
-
-const slide_scan = """
-  \{"region":\{"x":10000,"y":10000,"width":60000,"height":24000},
-  "field_of_view":\{"width":332.8,"height":332.8},"overlap":33.28,
-  "focus_points":[\{"x":10000,"y":10000,"z":3000},\{"x":70000,"y":10000,"z":3012},
-  \{"x":10000,"y":34000,"z":2994},\{"x":70000,"y":34000,"z":3006}]}
-  """
-
-const slide_scanner = """
-  \{"name":"B",
-  "x":\{"min":0,"max":130000,"speed":10000},
-  "y":\{"min":0,"max":85000,"speed":10000},
-  "z":\{"min":0,"max":10000,"speed":1000},
-  "settle_ms":100,"setup_minutes":10,"slot_minutes":15,"max_slots":16}
-  """
 
 test "a whole slide takes two bookings, whose tiles together are the plan's" with scenarios {
   with_server(() => {

@@ -61,3 +61,19 @@ pub fn narrowed(travel: Travel, end: End) -> Travel {
     :high => Travel { ..travel, max: travel.max - 0.001 }
   }
 }
+
+// A whole slide, which is 81 rows of 201 tiles.
+pub const slide_scan = """
+  \{"region":\{"x":10000,"y":10000,"width":60000,"height":24000},
+  "field_of_view":\{"width":332.8,"height":332.8},"overlap":33.28,
+  "focus_points":[\{"x":10000,"y":10000,"z":3000},\{"x":70000,"y":10000,"z":3012},
+  \{"x":10000,"y":34000,"z":2994},\{"x":70000,"y":34000,"z":3006}]}
+  """
+
+pub const slide_scanner = """
+  \{"name":"B",
+  "x":\{"min":0,"max":130000,"speed":10000},
+  "y":\{"min":0,"max":85000,"speed":10000},
+  "z":\{"min":0,"max":10000,"speed":1000},
+  "settle_ms":100,"setup_minutes":10,"slot_minutes":15,"max_slots":16}
+  """
