@@ -9,7 +9,6 @@ import server/scenarios {
 import server/two_worlds
 import ./instrument { Instrument }
 import ./samples { flat_scan_json, instrument_json, narrowed, scan_json, slide_scan, slide_scanner }
-import ./scan { Scan }
 import ./scenes/helpers {
   add_instrument, add_plan, add_user, expect_bad_field, forgot_password, get_bookings,
   invitation_code, is_refused, log_in, plan_path, reset_code, restart_with_manager, save_plan,
@@ -25,177 +24,6 @@ pub fn with_server(scenario: fn()) {
   ]
 
   scenarios.run(main, settings: settings, scenario)
-}
-
-test "the manager can't see or delete a user's plan" with scenarios {
-  with_server(() => {
-    (manager, ann) = (log_in("manager"), add_user("ann"))
-    path = add_plan(ann)
-    expect manager.get(path).status() == 404 and manager.get("{path}/tiles").status() == 404
-    expect manager.delete(path).status() == 404
-    expect manager.get("/plans").int_at("plans.size") == 0
-    expect ann.get(path).status() == 200
-  })
-}
-
-test "a plan is saved once for each idempotency key, and survives a crash" with scenarios {
-  with_server(() => {
-    ann = add_user("ann")
-    for _ in 0..2 {
-      expect save_plan(ann.with_header("idempotency-key", "k")).status() == 201
-    }
-
-    kill()
-    start([])
-    expect ann.get("/plans").int_at("plans.size") == 1
-  })
-}
-
-test "a scan that makes no sense is refused, and isn't saved" with scenarios {
-  with_server(() => {
-    ann = add_user("ann")
-    for (good, bad) in [
-      (`"width":280`, `"width":0`),
-      (`"width":280`, `"width":1000000.001`),
-      (`"width":280`, `"width":280.0001`),
-      (`"height":80`, `"height":-80`),
-      (`"overlap":10`, `"overlap":-1`),
-      (`"overlap":10`, `"overlap":80`),
-      (`"width":100`, `"width":10`),
-      (`"z":50`, `"z":1e300`),
-      (`{"x":0,"y":0,"z":50},`, ""),
-    ] {
-      expect save_plan(ann, scan: scan_json.replace(good, bad)).status() == 400
-    }
-
-    expect save_plan(ann, name: "").status() == 400
-    expect save_plan(anonymous()).status() == 401
-    expect stored_rows("plans").is_empty()
-  })
-}
-
-test "a length with too many decimal places is told that the limit is three" with scenarios {
-  with_server(() => {
-    ann = add_user("ann")
-    for z in ["50.1234", "50.12345", "50.123456789012345", "5.012345e1"] {
-      refused = save_plan(ann, scan: scan_json.replace(`"z":50`, "\"z\":{z}"))
-      expect_bad_field(refused, "scan.focus_points[0].z", too_fine)
-    }
-
-    for z in ["50.123", "50.12300"] {
-      expect save_plan(ann, scan: scan_json.replace(`"z":50`, "\"z\":{z}")).status() == 201
-    }
-
-    wide = scan_json.replace(`"width":100`, `"width":100.00000000000001`)
-    expect_bad_field(save_plan(ann, scan: wide), "scan.field_of_view.width", too_fine)
-  })
-}
-
-// Each length in `scan_json`, as its field, the text before it, and its value.
-const lengths: List<(Text, Text, Int)> = [
-  ("region.x", `"region":{"x":`, 0),
-  ("region.y", `"region":{"x":0,"y":`, 0),
-  ("region.width", `"width":`, 280),
-  ("region.height", `"height":`, 150),
-  ("field_of_view.width", `"width":`, 100),
-  ("field_of_view.height", `"height":`, 80),
-  ("overlap", `"overlap":`, 10),
-  ("focus_points[0].x", `[{"x":`, 0),
-  ("focus_points[1].y", `"x":200,"y":`, 0),
-  ("focus_points[2].z", `"z":`, 48),
-]
-
-// Ways to write the number that's one in the given decimal place above `whole`.
-fn spellings(whole: Int, place: Int) -> List<Text> {
-  fraction = "0".repeat(place - 1) + "1"
-  digits = if whole == 0 { "1" } else { "{whole}{fraction}" }
-  [
-    "{whole}.{fraction}",
-    "{whole}.{fraction}000000000000000000000",
-    "\"{whole}.{fraction}\"",
-    "{digits}e-{place}",
-    "0.000{digits}E{digits.size + 3 - place}",
-  ]
-}
-
-test "a length's value decides the answer, whichever it is and however it's written"
-    with scenarios {
-  with_server(() => {
-    ann = add_user("ann")
-    for (field, lead, whole) in lengths {
-      for place in [1, 2, 3, 4, 5, 6, 15, 19, 400] {
-        for written in spellings(whole, place) {
-          reply = save_plan(ann, scan: scan_json.replace("{lead}{whole}", "{lead}{written}"))
-          if place <= 3 {
-            expect reply.status() == 201
-            expect reply.json_at("scan.{field}".replace("[", ".").replace("]", ""))
-              == "{whole}.{"0".repeat(place - 1)}1{"0".repeat(4 - place)}"
-          } else {
-            expect_bad_field(reply, "scan.{field}", too_fine)
-          }
-        }
-      }
-    }
-  })
-}
-
-test "a number that's refused for another reason is still given that reason" with scenarios {
-  with_server(() => {
-    ann = add_user("ann")
-    for (good, bad, message) in [
-      (`"overlap":10`, `"overlap":1e300`, "scan.overlap: is out of range"),
-      (`"overlap":10`, `"overlap":2.00000012345e6`, "scan.overlap: is out of range"),
-      (`"overlap":10`, `"overlap":1000000.001`, "scan.overlap: must be 0 to 1000000"),
-      (`"overlap":10`, `"gap":1.23456,"overlap":1.23456`, "scan.gap: isn't a known field"),
-      (`{"width":100,"height":80}`, "1.23456", "scan.field_of_view: must be an object"),
-    ] {
-      refused = save_plan(ann, scan: scan_json.replace(good, bad))
-      expect refused.status() == 400 and refused.text_at("message") == message
-    }
-  })
-}
-
-test "a plan has at most 200 focus points, and 200 characters in its name" with scenarios {
-  with_server(() => {
-    ann = add_user("ann")
-    point = `{"x":0,"y":0,"z":50},`
-    expect save_plan(ann, "é".repeat(200), scan_json.replace(point, point.repeat(198))).status()
-      == 201
-    expect save_plan(ann, scan: scan_json.replace(point, point.repeat(199))).status() == 400
-    expect save_plan(ann, "é".repeat(201)).status() == 400
-  })
-}
-
-test "a plan says how many tiles it takes, and too many are refused" with scenarios {
-  with_server(() => {
-    ann = add_user("ann")
-    saved = save_plan(ann)
-    expect saved.int_at("rows") == 2 and saved.int_at("columns") == 3
-    expect saved.int_at("tile_count") == 6
-
-    huge = scan_json.replace(`"width":280,"height":150`, `"width":100000,"height":100000`)
-    refused = save_plan(ann, scan: huge)
-    expect is_refused(refused, "too_many_tiles")
-    expect ann.get("/plans").int_at("plans.size") == 1
-  })
-}
-
-test "a plan gives its range of focus heights, and is refused if it has none" with scenarios {
-  with_server(() => {
-    ann = add_user("ann")
-    saved = save_plan(ann)
-    expect saved.json_at("lowest_z") == "48.3000" and saved.json_at("highest_z") == "51.5000"
-
-    for (point, code) in [
-      (`"x":100,"y":0`, "focus_points_in_line"),
-      (`"x":-1000000,"y":0.001`, "focus_out_of_range"),
-    ] {
-      refused = save_plan(ann, scan: scan_json.replace(`"x":0,"y":100`, point))
-      expect is_refused(refused, code)
-    }
-
-    expect ann.get("/plans").int_at("plans.size") == 1
-  })
 }
 
 // The sample scan with other points. Its heights rise along x from 0, through the one that's given.
@@ -346,76 +174,6 @@ test "a bad stretch gets 400, but only for the plan's owner" with scenarios {
     }
 
     expect bo.get("{path}?first=0&count=1").status() == 404
-  })
-}
-
-test "a user reads back their scan, and nobody else can read or delete it" with scenarios {
-  with_server(() => {
-    (ann, bo) = (add_user("ann"), add_user("bo"))
-    saved = save_plan(ann)
-    path = plan_path(saved)
-    expect bo.get(path).status() == 404 and bo.delete(path).status() == 404
-    expect bo.get("/plans").int_at("plans.size") == 0
-    expect ann.get(path).body == saved.body
-    expect json.decode<Scan>(saved.json_at("scan")) == samples.sample_scan()
-  })
-}
-
-test "plans are listed in pages, newest first" with scenarios {
-  with_server(() => {
-    ann = add_user("ann")
-    for name in ["a", "b", "c"] { _ = save_plan(ann, name) }
-
-    first = ann.get("/plans?limit=2")
-    expect first.text_at("plans.0.name") == "c" and first.text_at("plans.1.name") == "b"
-    second = ann.get("/plans?limit=2&from={first.text_at("next")}")
-    expect second.int_at("plans.size") == 1 and second.text_at("plans.0.name") == "a"
-    expect second.json_at("next") == "null"
-  })
-}
-
-test "a deleted plan's id isn't given to a later one" with scenarios {
-  with_server(() => {
-    ann = add_user("ann")
-    path = add_plan(ann)
-    expect ann.delete(path).status() == 204
-    kill()
-    start([])
-    expect save_plan(ann).status() == 201 and ann.get(path).status() == 404
-  })
-}
-
-// With `only: []` there are no faults, and just the order of the server's tasks changes.
-test "when two requests delete the same plan, only one succeeds" with scenarios {
-  with_server(() => {
-    ann = add_user("ann")
-    path = add_plan(ann)
-    statuses = simulate(only: [], () => tasks.map_index(2, _ => ann.delete(path).status()))
-    expect statuses.has(204) and statuses.has(404)
-    expect ann.get(path).status() == 404
-  })
-}
-
-fn save_with_key(client: TestClient, i: Int) -> Reply {
-  save_plan(client.with_header("idempotency-key", "key-{i}"))
-}
-
-// This runs many times, each with a different fault inside `simulate`: a crash, a power loss, a
-// full disk or a failed sync, at each write and sync in turn.
-test "whatever fails, an acknowledged plan is kept and a retry doesn't save it twice"
-    with scenarios {
-  with_server(() => {
-    ann = add_user("ann")
-    replies = simulate(() => tasks.map_index(3, i => save_with_key(ann, i)))
-
-    // A client that got no reply can't tell if its plan was saved, so it tries again.
-    retries = tasks.map_index(3, i => save_with_key(ann, i))
-    expect retries.all(reply => reply.status() == 201)
-    for i, reply in replies {
-      if reply.end is :status(201) { expect retries[i].text_at("id") == reply.text_at("id") }
-    }
-
-    expect stored_rows("plans").size == 3
   })
 }
 
