@@ -7,28 +7,19 @@ exactly halfway, a height at the limit, and focus points that are nearly in a li
 
 If this fails, users' saved plans have changed. Mend the code, and don't record them again.
 """
-import json
 import shutil
 from pathlib import Path
 
-from built_server import call, logged, start
+from built_server import ANN, call, log_in, serving
 
 RECORDED = Path(__file__).parent / "first_build"
-ANN = {"email": "ann@example.com", "password": "ann password"}
 
 replies = [line.split(b" ", 1) for line in (RECORDED / "replies.txt").read_bytes().splitlines()]
 assert len(replies) == 9
 shutil.copytree(RECORDED / "store", "data")
 
-server = start()
-try:
-    logged("listening")
-    token = json.loads(call("/login", ANN))["token"]
+with serving():
+    token = log_in(ANN)
     for path, expected in replies:
         reply = call(path.decode(), token=token)
         assert reply == expected, (path, reply)
-
-    server.terminate()
-    assert server.wait(30) == 0
-finally:
-    server.kill()

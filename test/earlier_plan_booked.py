@@ -4,15 +4,12 @@
 The build of commit 3d14b32 wrote before_instruments/store, in which Ann has the README's plan. Each
 line of replies.txt is a path, a space, and what that build answered. Don't record them again.
 """
-import json
 import shutil
-from contextlib import contextmanager
 from pathlib import Path
 
-from built_server import MANAGER, call, logged, start
+from built_server import ANN, MANAGER, ask, call, log_in, serving
 
 RECORDED = Path(__file__).parent / "before_instruments"
-ANN = {"email": "ann@example.com", "password": "ann password"}
 SUCCESSOR = {"email": "second@example.com", "password": "second password"}
 A = {
     "name": "A",
@@ -30,42 +27,34 @@ plan, _ = replies
 shutil.copytree(RECORDED / "store", "data")
 
 
-def ask(path, token=None, body=None, method=None):
-    return json.loads(call(path, body, token, method))
+def expect_plan_as_it_was():
+    ann = log_in(ANN)
+    assert {path: call(path, token=ann).decode() for path in replies} == replies
 
 
-@contextmanager
-def serving(manager):
-    """Yields the manager's login and Ann's token, and then expects her plan to be as it was."""
-    server = start(MANAGER_EMAIL=manager["email"], MANAGER_PASSWORD=manager["password"])
-    try:
-        logged("listening")
-        ann = ask("/login", body=ANN)["token"]
-        yield ask("/login", body=manager), ann
-        assert {path: call(path, token=ann).decode() for path in replies} == replies
-        server.terminate()
-        assert server.wait(30) == 0
-    finally:
-        server.kill()
+with serving():
+    assert ask("/instruments", token=log_in(ANN)) == {"instruments": [], "next": None}
+    expect_plan_as_it_was()
 
-
-with serving(MANAGER) as (_, ann):
-    assert ask("/instruments", ann) == {"instruments": [], "next": None}
-
-with serving(MANAGER) as (first, _):
-    added = ask("/instruments", first["token"], A)
+with serving():
+    first = ask("/login", MANAGER)
+    added = ask("/instruments", A, first["token"])
     assert added == A | {"id": added["id"]}
+    expect_plan_as_it_was()
 
-with serving(SUCCESSOR) as (second, _):
-    call(f"/users/{first['id']}", token=second["token"], method="DELETE")
+with serving(SUCCESSOR):
+    call(f"/users/{first['id']}", token=log_in(SUCCESSOR), method="DELETE")
+    expect_plan_as_it_was()
 
-with serving(SUCCESSOR) as (second, ann):
-    assert ask("/instruments", ann)["instruments"] == [added]
-    booked = ask(f"{plan}/bookings?instrument={added['id']}&exposure_ms=1000", ann)
+with serving(SUCCESSOR):
+    ann = log_in(ANN)
+    assert ask("/instruments", token=ann)["instruments"] == [added]
+    booked = ask(f"{plan}/bookings?instrument={added['id']}&exposure_ms=1000", token=ann)
     assert booked["bookings"] == [{"first": 0, "count": 6, "duration_ms": 66934, "minutes": 2}]
-    split = ask(f"{plan}/bookings?instrument={added['id']}&exposure_ms=10000", ann)
+    split = ask(f"{plan}/bookings?instrument={added['id']}&exposure_ms=10000", token=ann)
     assert split["bookings"] == [
         {"first": first, "count": 3, "duration_ms": 90350, "minutes": 2} for first in (0, 3)
     ]
-    renamed = ask(f"/instruments/{added['id']}", second["token"], A | {"name": "B"}, "PUT")
+    renamed = ask(f"/instruments/{added['id']}", A | {"name": "B"}, log_in(SUCCESSOR), "PUT")
     assert renamed == added | {"name": "B"}
+    expect_plan_as_it_was()

@@ -4,16 +4,15 @@ import json
 from concurrent.futures import ThreadPoolExecutor
 from decimal import Decimal
 
-from built_server import MANAGER, call, logged, start
+from built_server import ANN, MANAGER, ask, call, log_in, logged, serving
 
 SIDE = 500  # tiles along each axis, which makes the most that a plan may have
-ANN = {"email": "ann@example.com", "password": "ann's long password"}
 
 
 def add_ann():
-    call("/users", {"email": ANN["email"]}, json.loads(call("/login", MANAGER))["token"])
+    call("/users", {"email": ANN["email"]}, log_in(MANAGER))
     call("/password", {"code": logged("Code: "), "password": ANN["password"]})
-    return json.loads(call("/login", ANN))["token"]
+    return log_in(ANN)
 
 
 def largest_scan():
@@ -52,11 +51,10 @@ def check_bookings(plan, token):
         "slot_minutes": 1440,
         "max_slots": 1000,
     }
-    manager = json.loads(call("/login", MANAGER))["token"]
-    added = json.loads(call("/instruments", instrument, manager))
+    added = ask("/instruments", instrument, log_in(MANAGER))
     path = f"{plan}/bookings?instrument={added['id']}&exposure_ms=3600000"
     with ThreadPoolExecutor(4) as pool:
-        replies = list(pool.map(lambda _: json.loads(call(path, token=token)), range(4)))
+        replies = list(pool.map(lambda _: ask(path, token=token), range(4)))
 
     def booking(first, count, days):
         duration = 86_400_000 + count * 3_660_000 + (count - 1) * 1000
@@ -68,31 +66,21 @@ def check_bookings(plan, token):
     assert replies == [{"bookings": bookings, "total_minutes": 10_607 * 1440}] * 4, replies[0]
 
     # With one tile done, the first booking still stops at the end of the plan's 47th row.
-    rest = json.loads(call(f"{path}&first=1", token=token))
+    rest = ask(f"{path}&first=1", token=token)
     assert rest["bookings"] == [booking(1, 47 * SIDE - 1, 997)] + bookings[1:], rest
 
 
-server = start()
-try:
-    logged("listening")
+with serving(ends_in_crash=True):
     token = add_ann()
-    plan = json.loads(call("/plans", {"name": "é" * 200, "scan": largest_scan()}, token))
+    plan = ask("/plans", {"name": "é" * 200, "scan": largest_scan()}, token)
     path = f"/plans/{plan['id']}/tiles"
     first = call(path, token=token)
     check_tiles(first)
 
-    # The plan is really on the disk, and several clients can rerun it at once.
-    server.kill()
-    server.wait()
-    server = start()
-    logged("listening")
+# The plan is really on the disk, and several clients can rerun it at once.
+with serving():
     with ThreadPoolExecutor(4) as pool:
         assert all(pool.map(lambda _: call(path, token=token) == first, range(4)))
 
     assert call(f"{path}?first=0&count={SIDE * SIDE}", token=token) == first
     check_bookings(f"/plans/{plan['id']}", token)
-
-    server.terminate()
-    assert server.wait(30) == 0
-finally:
-    server.kill()

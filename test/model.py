@@ -9,12 +9,11 @@ import json
 import math
 import random
 import re
-import urllib.error
 from collections import Counter
 from fractions import Fraction
 from functools import cache
 
-from built_server import MANAGER, call, logged, start
+from built_server import MANAGER, ask, log_in, refusal_of, serving
 
 METRE = 10**9
 rng, booking_rng = random.Random(1), random.Random(2)
@@ -73,18 +72,10 @@ def micrometres(**lengths):
     return {name: length / 1000 for name, length in lengths.items()}
 
 
-def ask(path, token, body=None):
-    return json.loads(call(path, body, token), parse_float=Fraction)
-
-
 def message_of_422(path, token, sent, code):
-    try:
-        ask(path, token, sent)
-    except urllib.error.HTTPError as refusal:
-        body = json.load(refusal)
-        assert (refusal.code, body["error"]) == (422, code), (path, sent)
-        return body["message"]
-    raise AssertionError((code, path, sent))
+    refusal = refusal_of(path, sent, token)
+    assert refusal is not None and refusal[:2] == (422, code), (refusal, code, path, sent)
+    return refusal.message
 
 
 def refusal_message(token, scan, code):
@@ -158,7 +149,7 @@ def try_booking(token, plan, tiles, first=None):
     }
     instrument = json.loads(json.dumps(sent), parse_float=Fraction)
     exposure = booking_rng.randint(1, 100_000)
-    added = ask("/instruments", token, sent)
+    added = ask("/instruments", sent, token)
     path = f"{plan}/bookings?instrument={added['id']}&exposure_ms={exposure}"
     if first is not None:
         path += f"&first={first}"
@@ -178,9 +169,9 @@ def try_booking(token, plan, tiles, first=None):
         return "too_long"
 
     total = sum(booking["minutes"] for booking in bookings)
-    assert ask(path, token) == {"bookings": bookings, "total_minutes": total}, (path, sent)
+    assert ask(path, token=token) == {"bookings": bookings, "total_minutes": total}, (path, sent)
     booking = booking_rng.choice(bookings)
-    stretch = ask(f"{plan}/tiles?first={booking['first']}&count={booking['count']}", token)
+    stretch = ask(f"{plan}/tiles?first={booking['first']}&count={booking['count']}", token=token)
     assert stretch["tiles"] == tiles[booking["first"] :][: booking["count"]], booking
     return "one booking" if len(bookings) == 1 else "several"
 
@@ -226,28 +217,21 @@ def try_one_scan(token, margin):
         assert numbers_in(message) == [min(heights), max(heights), low, high], (scan, message)
         return "focus_beyond_margin"
 
-    plan = ask("/plans", token, {"name": "slide", "scan": scan})
+    plan = ask("/plans", {"name": "slide", "scan": scan}, token)
     size = {"name": "slide", "rows": len(ys), "columns": len(xs)}
-    assert ask(f"/plans/{plan['id']}/tiles", token) == size | {"tiles": tiles}, scan
+    assert ask(f"/plans/{plan['id']}/tiles", token=token) == size | {"tiles": tiles}, scan
     summary = size | {"tile_count": len(tiles), "lowest_z": min(heights), "highest_z": max(heights)}
     assert {name: plan[name] for name in summary} == summary, scan
-    assert ask(f"/plans/{plan['id']}", token) == plan, scan
+    assert ask(f"/plans/{plan['id']}", token=token) == plan, scan
     for first in [None, booking_rng.randrange(len(tiles))]:
         booking_outcomes[try_booking(token, f"/plans/{plan['id']}", tiles, first)] += 1
     return "planned"
 
 
 def try_scans(count, margin):
-    server = start(FOCUS_MARGIN=str(margin / 1000))
-    try:
-        logged("listening")
-        token = json.loads(call("/login", MANAGER))["token"]
-        outcomes = Counter(try_one_scan(token, margin) for _ in range(count))
-        server.terminate()
-        assert server.wait(30) == 0
-        return outcomes
-    finally:
-        server.kill()
+    with serving(FOCUS_MARGIN=str(margin / 1000)):
+        token = log_in(MANAGER)
+        return Counter(try_one_scan(token, margin) for _ in range(count))
 
 
 outcomes = try_scans(1000, METRE)

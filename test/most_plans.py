@@ -1,13 +1,11 @@
 #!/usr/bin/env python3
 """Has several clients race to fill one user's quota, and checks which refusal then comes first."""
-import json
-import urllib.error
 from collections import Counter
 from concurrent.futures import ThreadPoolExecutor
 
-from built_server import MANAGER, call, logged, start
+from built_server import MANAGER, Refusal, log_in, refusal_of, serving
 
-FULL = (409, "conflict", "You have too many plans.")
+FULL = Refusal(409, "conflict", "You have too many plans.")
 MISTYPED = (200, 100, 5050)
 
 
@@ -20,18 +18,11 @@ def save(token, x, more_points=()):
         "overlap": 10,
         "focus_points": [dict(zip("xyz", p)) for p in points],
     }
-    try:
-        call("/plans", {"name": "slide", "scan": scan}, token)
-    except urllib.error.HTTPError as refusal:
-        body = json.load(refusal)
-        return refusal.code, body["error"], body["message"]
-    return "saved"
+    return refusal_of("/plans", {"name": "slide", "scan": scan}, token) or "saved"
 
 
-server = start()
-try:
-    logged("listening")
-    token = json.loads(call("/login", MANAGER))["token"]
+with serving():
+    token = log_in(MANAGER)
     with ThreadPoolExecutor(8) as pool:
         assert Counter(pool.map(lambda _: save(token, 200), range(9_999))) == {"saved": 9_999}
         assert save(token, 1)[:2] == (422, "focus_beyond_margin")
@@ -40,8 +31,3 @@ try:
 
     assert save(token, 1) == save(token, 200, [MISTYPED]) == FULL
     assert save(token, 0)[:2] == (422, "focus_points_in_line")
-
-    server.terminate()
-    assert server.wait(30) == 0
-finally:
-    server.kill()

@@ -2,14 +2,12 @@
 """Has the built server mail an invitation through a relay that needs STARTTLS and a login."""
 import base64
 import email
-import json
 import socket
 import ssl
 import subprocess
 
-from built_server import MANAGER, call, logged, start
+from built_server import ANN, LOG, MANAGER, call, log_in, serving
 
-ANN = {"email": "ann@example.com", "password": "ann's long password"}
 USER, PASSWORD = "planner@example.com", "has:colon@and-at"
 
 
@@ -61,22 +59,15 @@ make_certificate(
 
 listener = socket.create_server(("127.0.0.1", 0))
 listener.settimeout(60)
-server = start(
+with serving(
     SMTP=f"localhost:{listener.getsockname()[1]}",
     SMTP_LOGIN=f"{USER}:{PASSWORD}@localhost",
     SSL_CERT_FILE="authority.pem",
-)
-try:
-    logged("listening")
-    call("/users", {"email": ANN["email"]}, json.loads(call("/login", MANAGER))["token"])
+):
+    call("/users", {"email": ANN["email"]}, log_in(MANAGER))
     code = receive_mail(listener).split()[-1]
     call("/password", {"code": code, "password": ANN["password"]})
-    call("/login", ANN)
+    log_in(ANN)
 
-    server.terminate()
-    assert server.wait(30) == 0
-    with open("server.log") as log:
-        printed = log.read()
-    assert code not in printed and PASSWORD not in printed
-finally:
-    server.kill()
+printed = LOG.read_text()
+assert code not in printed and PASSWORD not in printed
