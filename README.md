@@ -238,7 +238,7 @@ above about who may change a plan or an instrument. No record of a manager's rem
 **Only tested:**
 - Reading a scan, an instrument or a query from a request, the JSON's field names, a refusal's
   status and code, and that each route passes on the right plan, instrument and query, and sends the
-  reply that was made for it. test/model.py compares the replies for 1,600 random scans, at four
+  reply that was made for it. test/random_scans.py compares the replies for 1,600 random scans, at four
   margins, with exact arithmetic, and books each that's saved on random instruments, from its start
   and from a random tile.
 - That the tiles and bookings routes refuse an unknown parameter.
