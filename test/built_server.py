@@ -1,6 +1,7 @@
 """Starts, calls and stops the built server, for the scripts beside this file."""
 import json
 import os
+import shutil
 import subprocess
 import time
 import urllib.error
@@ -94,3 +95,19 @@ def expect_bad_setting(name, value):
         assert server.wait(30) == 2, value
     assert name in LOG.read_text(), value
     assert not Path("data").exists(), value
+
+
+def restore(name):
+    """Copies a recorded store to the data folder, and returns Ann's recorded replies by path."""
+    recorded = Path(__file__).parent / name
+    shutil.copytree(recorded / "store", "data")
+    lines = (recorded / "replies.txt").read_bytes().splitlines()
+    return {path.decode(): reply for path, reply in (line.split(b" ", 1) for line in lines)}
+
+
+def expect_replies(replies):
+    """Expects Ann to get these replies, byte for byte."""
+    token = log_in(ANN)
+    for path, expected in replies.items():
+        reply = call(path, token=token)
+        assert reply == expected, (path, reply)

@@ -7,19 +7,9 @@ exactly halfway, a height at the limit, and focus points that are nearly in a li
 
 If this fails, users' saved plans have changed. Mend the code, and don't record them again.
 """
-import shutil
-from pathlib import Path
+from built_server import expect_replies, restore, serving
 
-from built_server import ANN, call, log_in, serving
-
-RECORDED = Path(__file__).parent / "first_build"
-
-replies = [line.split(b" ", 1) for line in (RECORDED / "replies.txt").read_bytes().splitlines()]
+replies = restore("first_build")
 assert len(replies) == 9
-shutil.copytree(RECORDED / "store", "data")
-
 with serving():
-    token = log_in(ANN)
-    for path, expected in replies:
-        reply = call(path.decode(), token=token)
-        assert reply == expected, (path, reply)
+    expect_replies(replies)

@@ -4,12 +4,8 @@
 The build of commit 3d14b32 wrote before_instruments/store, in which Ann has the README's plan. Each
 line of replies.txt is a path, a space, and what that build answered. Don't record them again.
 """
-import shutil
-from pathlib import Path
+from built_server import ANN, MANAGER, ask, call, expect_replies, log_in, restore, serving
 
-from built_server import ANN, MANAGER, ask, call, log_in, serving
-
-RECORDED = Path(__file__).parent / "before_instruments"
 SUCCESSOR = {"email": "second@example.com", "password": "second password"}
 A = {
     "name": "A",
@@ -22,29 +18,22 @@ A = {
     "max_slots": 2,
 }
 
-replies = dict(line.split(" ", 1) for line in (RECORDED / "replies.txt").read_text().splitlines())
+replies = restore("before_instruments")
 plan, _ = replies
-shutil.copytree(RECORDED / "store", "data")
-
-
-def expect_plan_as_it_was():
-    ann = log_in(ANN)
-    assert {path: call(path, token=ann).decode() for path in replies} == replies
-
 
 with serving():
     assert ask("/instruments", token=log_in(ANN)) == {"instruments": [], "next": None}
-    expect_plan_as_it_was()
+    expect_replies(replies)
 
 with serving():
     first = ask("/login", MANAGER)
     added = ask("/instruments", A, first["token"])
     assert added == A | {"id": added["id"]}
-    expect_plan_as_it_was()
+    expect_replies(replies)
 
 with serving(SUCCESSOR):
     call(f"/users/{first['id']}", token=log_in(SUCCESSOR), method="DELETE")
-    expect_plan_as_it_was()
+    expect_replies(replies)
 
 with serving(SUCCESSOR):
     ann = log_in(ANN)
@@ -57,4 +46,4 @@ with serving(SUCCESSOR):
     ]
     renamed = ask(f"/instruments/{added['id']}", A | {"name": "B"}, log_in(SUCCESSOR), "PUT")
     assert renamed == added | {"name": "B"}
-    expect_plan_as_it_was()
+    expect_replies(replies)
