@@ -21,6 +21,20 @@ pub fn with_server(scenario: fn()) {
   scenarios.run(main, settings: settings, scenario)
 }
 
+test "anyone may ask whether the server is up" with scenarios {
+  with_server(() => { expect anonymous().get("/healthz").status() == 200 })
+}
+
+test "a request's body has at most 65,536 bytes" with scenarios {
+  with_server(() => {
+    ann = add_user("ann")
+    body = "\{\"name\":\"slide 1\",\"scan\":{scan_json}}".pad_end(65_536)
+    expect ann.post("/plans", body).status() == 201
+    refused = ann.post("/plans", "{body} ")
+    expect refused.status() == 413 and refused.text_at("error") == "too_large"
+  })
+}
+
 fn expect_words_if_refused(reply: Reply) {
   if reply.status() < 400 { return }
   expect reply.text_at("message").split_text(": ").last() != reply.text_at("error")

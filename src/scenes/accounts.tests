@@ -7,8 +7,8 @@ import server/scenarios {
 }
 import ../main { with_server }
 import ./helpers {
-  add_user, forgot_password, invitation_code, invite, log_in, mailed_code, reset_code, save_plan,
-  set_password, try_login, user_path,
+  add_plan, add_user, forgot_password, invitation_code, invite, log_in, mailed_code, reset_code,
+  save_plan, set_password, try_login, user_path,
 }
 
 test "an invited user gets in once they've chosen a password with the mailed code" with scenarios {
@@ -287,6 +287,19 @@ test "a removed user can't get back in, and their plans are deleted" with scenar
     expect set_password(code, "a new password").status() == 403
     expect becomes_true(1m, () => stored_rows("plans").size == 1)
     expect bo.get("/plans").int_at("plans.size") == 1
+  })
+}
+
+test "a removed user who's invited again starts with nothing" with scenarios {
+  with_server(() => {
+    (manager, before) = (log_in("manager"), add_user("ann"))
+    (plan, path) = (add_plan(before), user_path(manager, 1))
+    expect manager.delete(path).status() == 204
+
+    after = add_user("ann")
+    expect user_path(manager, 1) != path
+    expect after.get("/plans").int_at("plans.size") == 0 and after.get(plan).status() == 404
+    expect before.get("/plans").status() == 401
   })
 }
 

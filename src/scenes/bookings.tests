@@ -122,6 +122,26 @@ test "a plan that's beyond an instrument's travel gets no bookings, and doesn't 
   })
 }
 
+const far_scan = """
+  \{"region":\{"x":1000000,"y":0,"width":1000000,"height":100000},
+  "field_of_view":\{"width":100000,"height":100000},"overlap":0,
+  "focus_points":[\{"x":0,"y":0,"z":50},\{"x":200,"y":0,"z":50},\{"x":0,"y":100,"z":50}]}
+  """
+
+test "tiles that are beyond a metre are saved and listed, and can't be booked" with scenarios {
+  with_server(() => {
+    (a, ann) = (add_instrument(log_in("manager")), add_user("ann"))
+    plan = add_plan(ann, far_scan)
+    tiles = ann.get("{plan}/tiles")
+    expect tiles.int_at("tiles.size") == 10 and tiles.json_at("tiles.9.x") == "1950000.0000"
+
+    refused = get_bookings(ann, plan, a, 1000)
+    expect is_refused(refused, "beyond_travel")
+    expect refused.text_at("message")
+      == "Along x, the tiles need 1050000 to 1950000 µm, and the allowed range is 0 to 1000 µm."
+  })
+}
+
 test "a plan that needs over 100 bookings is saved, and its bookings are refused" with scenarios {
   with_server(() => {
     (a, ann) = (add_instrument(log_in("manager")), add_user("ann"))
@@ -129,6 +149,23 @@ test "a plan that needs over 100 bookings is saved, and its bookings are refused
     most = get_bookings(ann, plans[0], a, 59_950)
     expect most.int_at("bookings.size") == 100 and most.int_at("total_minutes") == 200
     expect is_refused(get_bookings(ann, plans[1], a, 59_950), "too_long")
+  })
+}
+
+test "a plan that's too long is told whether that's for one booking or for all" with scenarios {
+  with_server(() => {
+    (a, ann) = (add_instrument(log_in("manager")), add_user("ann"))
+    for (scan, exposure_ms, message) in [
+      (
+        flat_scan_json(rows: 1, columns: 101),
+        59_950,
+        "The plan would take more than 100 bookings.",
+      ),
+      (scan_json, 59_951, "The setup and one tile don't fit in a booking."),
+    ] {
+      refused = get_bookings(ann, add_plan(ann, scan), a, exposure_ms)
+      expect is_refused(refused, "too_long") and refused.text_at("message") == message
+    }
   })
 }
 
@@ -217,7 +254,7 @@ test "a bad first gets 400 before the 404s, and one beyond the last tile after t
   with_server(() => {
     (a, ann, bo) = (add_instrument(log_in("manager")), add_user("ann"), add_user("bo"))
     plan = add_plan(ann)
-    for first in ["-1", "1.5", "", "1&first=1"] {
+    for first in ["-1", "1.5", "", "1&first=1", "99999999999999999999"] {
       for client in [ann, bo] {
         refused = get_bookings(client, plan, a, 15_000, first)
         expect refused.status() == 400 and refused.text_at("field") == "first"

@@ -3,8 +3,8 @@ import tasks
 import server/scenarios { TestClient, as_user, becomes_true, checkpoint, kill, start, stored_rows }
 import ../main { with_server }
 import ./helpers {
-  add_plan, add_user, invitation_code, invite, log_in, reset_code, restart_with_manager, save_plan,
-  set_password, try_login, user_path,
+  add_plan, add_user, invitation_code, invite, log_in, mailed_code, reset_code,
+  restart_with_manager, save_plan, set_password, try_login, user_path,
 }
 
 test "the server won't start with a manager whom no reset code could reach" with scenarios {
@@ -34,6 +34,14 @@ test "a restart warns about MANAGER_EMAIL only if that's not a manager" with sce
       restart_with_manager(name)
       expect since.was_logged("no working admin") == (name == "ann")
     }
+  })
+}
+
+test "another MANAGER_PASSWORD doesn't change a manager's password" with scenarios {
+  with_server(() => {
+    start(["MANAGER_PASSWORD=another password"])
+    expect try_login("manager@example.com", "manager password").status() == 200
+    expect try_login("manager@example.com", "another password").status() == 401
   })
 }
 
@@ -91,6 +99,33 @@ test "a manager who can't remove a manager is told who can" with scenarios {
       expect refused.text_at("message")
         == "Only a manager who was added later than this one can remove them."
     }
+  })
+}
+
+test "a refused removal isn't remembered, and a removed manager can return as just a user"
+    with scenarios {
+  with_server(() => {
+    first = log_in("manager")
+    _ = add_plan(first)
+    expect first.delete(user_path(first, 0)).status() == 403
+    after_refusal = checkpoint()
+    restart_with_manager("manager")
+    expect not after_refusal.was_logged("MANAGER_EMAIL")
+
+    restart_with_manager("second")
+    second = log_in("second")
+    expect second.delete(user_path(second, 0)).status() == 204
+    after_removal = checkpoint()
+    expect invite(second, "manager").status() == 201
+    expect set_password(mailed_code(after_removal, "manager"), "manager password").status() == 204
+    returned = log_in("manager")
+    expect returned.get("/plans").int_at("plans.size") == 0
+    expect returned.get("/users").status() == 403
+
+    after_return = checkpoint()
+    restart_with_manager("manager")
+    expect after_return.was_logged("MANAGER_EMAIL")
+    expect log_in("manager").get("/users").status() == 403
   })
 }
 

@@ -19,6 +19,22 @@ test "a user reads back their scan, and nobody else can read or delete it" with 
   })
 }
 
+test "a saved scan that's sent again with new heights makes a new plan" with scenarios {
+  with_server(() => {
+    ann = add_user("ann")
+    plan = add_plan(ann)
+    tiles = ann.get("{plan}/tiles").body
+
+    var scan = ann.get(plan).json_at("scan")
+    for z in [50, 52, 48] { scan = scan.replace("\"z\":{z}.0000", "\"z\":{z + 5}") }
+    remounted = save_plan(ann, scan: scan)
+    expect remounted.status() == 201 and plan_path(remounted) != plan
+    expect remounted.json_at("lowest_z") == "53.3000"
+    expect remounted.json_at("highest_z") == "56.5000"
+    expect ann.get("{plan}/tiles").body == tiles
+  })
+}
+
 test "the manager can't see or delete a user's plan" with scenarios {
   with_server(() => {
     (manager, ann) = (log_in("manager"), add_user("ann"))
@@ -39,6 +55,20 @@ test "plans are listed in pages, newest first" with scenarios {
     expect first.text_at("plans.0.name") == "c" and first.text_at("plans.1.name") == "b"
     second = ann.get("/plans?limit=2&from={first.text_at("next")}")
     expect second.int_at("plans.size") == 1 and second.text_at("plans.0.name") == "a"
+    expect second.json_at("next") == "null"
+  })
+}
+
+test "a page has 50 plans unless it's given a limit" with scenarios {
+  with_server(() => {
+    ann = add_user("ann")
+    for number in 0..=50 { expect save_plan(ann, "{number}").status() == 201 }
+
+    first = ann.get("/plans")
+    expect first.int_at("plans.size") == 50
+    for i in 0..50 { expect first.text_at("plans.{i}.name") == "{50 - i}" }
+    second = ann.get("/plans?from={first.text_at("next")}")
+    expect second.int_at("plans.size") == 1 and second.text_at("plans.0.name") == "0"
     expect second.json_at("next") == "null"
   })
 }

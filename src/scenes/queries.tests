@@ -67,3 +67,16 @@ test "tiles and bookings never ignore a parameter, whatever it's called and wher
     }
   })
 }
+
+test "every list takes a limit of 1 to 200" with scenarios {
+  with_server(() => {
+    manager = log_in("manager")
+    for path in ["/plans", "/instruments", "/users"] {
+      for limit in [1, 200] { expect manager.get("{path}?limit={limit}").status() == 200 }
+      for limit in ["0", "201", ""] {
+        refused = manager.get("{path}?limit={limit}")
+        expect refused.status() == 400 and refused.text_at("field") == "limit"
+      }
+    }
+  })
+}

@@ -1,7 +1,7 @@
 // Getting a plan's tiles, or a stretch of them.
 import server/scenarios { kill, start }
 import ../main { with_server }
-import ./helpers { add_plan, add_user, log_in }
+import ./helpers { add_plan, add_user, expect_bad_field, log_in }
 
 test "a rerun gives the same tiles, even after a restart" with scenarios {
   with_server(() => {
@@ -60,5 +60,15 @@ test "a bad stretch gets 400, but only for the plan's owner" with scenarios {
     }
 
     expect bo.get("{path}?first=0&count=1").status() == 404
+  })
+}
+
+test "a stretch is told if it lacks a count, or runs past the last tile" with scenarios {
+  with_server(() => {
+    ann = add_user("ann")
+    path = "{add_plan(ann)}/tiles"
+    expect_bad_field(ann.get("{path}?first=2"), "count", "is needed with first")
+    expect ann.get("{path}?first=5&count=2").text_at("message")
+      == "The stretch has to be within the plan's 6 tiles."
   })
 }
