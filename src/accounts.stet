@@ -8,21 +8,9 @@ import server/members { Member }
 import server/password_reset
 import server/verbs { Verbs }
 import ./account_mail
-import ./addresses
+import ./managers
 import ./paging { PageQuery }
 import ./state { database, State }
-
-// The lowest role that a manager has. The library lets a manager remove only those whose role is
-// lower than their own, so each new manager is given a higher one than any before.
-pub const manager_role = 1
-
-pub fn next_manager_role(everyone: [Member]) -> Int {
-  claim result >= manager_role and every member in everyone { member.role < result }
-
-  var role = manager_role
-  for member in everyone { role = max(role, member.role + 1) }
-  role
-}
 
 pub fn add_routes(edit router: http.Router<Text>) {
   router.write("POST /users", invite)
@@ -47,7 +35,7 @@ fn user_of(member: Member) -> User {
   User {
     id: member.id,
     email: member.name,
-    is_manager: member.role >= manager_role,
+    is_manager: managers.is_manager(member.role),
     has_password: not member.invited,
   }
 }
@@ -76,11 +64,14 @@ fn list(_: Staff<Text>, query: PageQuery) -> UsersResponse {
 // wrong address.
 fn remove(manager: Staff<Text>, request: Request, id: Str) -> Response {
   database.write(request, manager, (state, tx) => {
-    if tx.members.get(id) is some(member) and member.role >= manager_role {
-      state.removed_managers.put(addresses.fingerprint(member.name), tx.now)
+    found = tx.members.get(id)
+
+    // This fails unless there's such a member, and this manager may remove them.
+    members.remove_account(edit tx, id, members.as_staff(manager), database)
+    if found is some(removed) {
+      managers.record_removal(edit state.removed_managers, removed, tx.now)
     }
 
-    members.remove_account(edit tx, id, members.as_staff(manager), database)
     http.empty(204)
   })
 }

@@ -18,8 +18,8 @@
 //   one that invites takes a `Staff` caller.
 // - The facility is left with no manager. Each has a higher role than those before, and the library
 //   lets a manager remove only those with a lower one.
-// - A removed manager comes back at a restart. `add_manager` looks for their address among the
-//   removed ones, which `State.rules` lets nothing forget.
+// - A removed manager comes back at a restart. `managers.role_for` looks for their address among
+//   the removed ones, which `State.rules` lets nothing forget.
 // - Someone reads another user's plan. access.stet's claims refuse that, whichever route tries, and
 //   privacy.stet proves that a lookup doesn't give one away.
 // - Someone changes another user's plan, or a saved plan is edited. `State.rules` refuses that, and
@@ -41,10 +41,10 @@ import server/saved_state
 import ./access
 import ./account_mail
 import ./accounts
-import ./addresses
 import ./agreement
 import ./bookings
 import ./instruments
+import ./managers
 import ./margin
 import ./planner
 import ./plans
@@ -98,22 +98,11 @@ fn read_margin() -> Margin {
 
 fn add_manager() {
   email = settings.text("MANAGER_EMAIL") else return
-
-  // The library keeps a removed manager out too, but knows only the spelling that added them.
-  if database.state().removed_managers.has(addresses.fingerprint(email)) {
+  role = managers.role_for(email, database.members(), database.state().removed_managers) else {
     Log.line(
       "WARNING: no working admin has the address in MANAGER_EMAIL. A manager who had it was removed, so it isn't added again. To add a manager, give a new address"
     )
     return
-  }
-
-  // The library never adds or promotes someone who has an account. But it logs a warning if their
-  // role is below this one, which shouldn't happen to a manager at every restart.
-  everyone = database.members()
-  role = if everyone.by_name(email) is none {
-    accounts.next_manager_role(everyone.list().items)
-  } else {
-    accounts.manager_role
   }
 
   members.add_admin_from_env("MANAGER_EMAIL", "MANAGER_PASSWORD", database, role)
@@ -128,7 +117,7 @@ fn main() {
 
   http_config = http.Config {
     max_body: 65_536,
-    staff_role: accounts.manager_role,
+    staff_role: managers.lowest_role,
     logged_params: ["id"],  // The log shows each write's :id, so it mustn't be a secret.
   }
 

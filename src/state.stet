@@ -3,9 +3,9 @@
 import server/private_rows { Private }
 import server/saved_state { Tx }
 import server/store
-import ./accounts { manager_role }
 import ./addresses { Fingerprint }
 import ./instrument { Instrument }
+import ./managers { is_manager }
 import ./names { Name }
 import ./scan { Scan }
 
@@ -22,7 +22,7 @@ pub type State {
   // An instrument's key is its id, and later ids sort after earlier ones.
   pub instruments: store.Table<Text, Instrument> = store.Table(),
 
-  // When each manager was removed, by their address, so that no restart adds them again.
+  // When each manager was removed, by their address. managers.stet writes and reads it.
   pub removed_managers: store.Table<Fingerprint, Moment> = store.Table(),
 }
 
@@ -60,7 +60,7 @@ pub State is saved_state.Stored {
     kept_never_edited = tx.keeps_rule("a saved plan is never edited", never_edited)
     proved require kept_never_edited
 
-    by_manager = instruments.all_changes(before.instruments, (_, _, _) => tx.role >= manager_role)
+    by_manager = instruments.all_changes(before.instruments, (_, _, _) => is_manager(tx.role))
     kept_by_manager = tx.keeps_rule("only a manager can change instruments", by_manager)
     proved require kept_by_manager
 
