@@ -1,6 +1,6 @@
 // A service that plans tiled microscope scans. planner.stet works out the tiles, and booking.stet
-// their bookings. accounts.stet, plans.stet, instruments.stet and bookings.stet have the routes,
-// state.stet has the data, and access.stet says who may see it.
+// their bookings. The files that end in _routes have the routes, state.stet has the data, and
+// access.stet says who may see it.
 //
 // What must never happen, and what stops it:
 // - A scan has a gap, too little overlap, a jump or a wrong focus height. The claims on
@@ -40,16 +40,16 @@ import server/private_rows
 import server/saved_state
 import ./access
 import ./account_mail
-import ./accounts
+import ./account_rewording
+import ./account_routes
 import ./agreement
-import ./bookings
-import ./instruments
+import ./booking_routes
+import ./instrument_routes
 import ./managers
 import ./margin
+import ./plan_routes
 import ./planner
-import ./plans
 import ./privacy
-import ./refusals
 import ./scan { Margin, Microns }
 import ./state { database, SavedPlan }
 
@@ -74,10 +74,10 @@ claim before private_rows.Private<SavedPlan>.new(_, saved) {
 }
 
 fn add_routes(edit router: http.Router<Text>, sender: smtp.Address) {
-  accounts.add_routes(edit router)
-  plans.add_routes(edit router)
-  instruments.add_routes(edit router)
-  bookings.add_routes(edit router)
+  account_routes.add_routes(edit router)
+  plan_routes.add_routes(edit router)
+  instrument_routes.add_routes(edit router)
+  booking_routes.add_routes(edit router)
   router.background(() => account_mail.send_codes(sender))
   router.health("/healthz", () => true)
 }
@@ -142,7 +142,7 @@ fn main() {
           port,
           http_config,
           sign_in,
-          refusals.respond,
+          account_rewording.respond,
           router => add_routes(edit router, sender),
           store: database.upkeep(),
         )

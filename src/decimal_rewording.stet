@@ -1,4 +1,4 @@
-// Words the refusal of a length that has too many decimal places.
+// Rewords the JSON library's refusal of a length that has too many decimal places.
 //
 // A length is read as a `Microns`, which has a fourth place for tiles' centres. The JSON library
 // refuses a number that needs a fifth before the rule of three is tried, and does so in its own

@@ -6,12 +6,12 @@ import server/private_rows { Private }
 import server/verbs { Verbs }
 import ./access
 import ./agreement { Disagreement }
+import ./decimal_rewording
 import ./focus { Height }
 import ./grid { max_tiles }
 import ./margin
 import ./names { Name }
 import ./paging { PageQuery }
-import ./places
 import ./planner
 import ./queries
 import ./scan { Scan }
@@ -110,7 +110,8 @@ fn create(
 
   claim never uses Private.new except [save]
 
-  new = sent.read() catch refusal { fail places.reword<NewPlan>(refusal, body.bytes) }
+  new = sent.read() catch refusal { fail decimal_rewording.reword<NewPlan>(refusal, body.bytes) }
+
   save(caller, request, new)
 }
 

@@ -1,5 +1,5 @@
-// Makes the response for every failure. The account library gives a few of its refusals just a
-// code, which would be sent as the message too.
+// Rewords the account library's refusals that have just a code, which would be sent as the message
+// too. Every failure's response is made here, and the others pass through as they are.
 import error
 import server/http { Request, Response }
 

@@ -4,9 +4,9 @@ import format { Flat }
 import json { Json }
 import server/http { Created, Reply, Request, Response, SignedIn, Staff }
 import server/verbs { Verbs }
+import ./decimal_rewording
 import ./instrument { Instrument }
 import ./paging { PageQuery }
-import ./places
 import ./state { database }
 
 pub fn add_routes(edit router: http.Router<Text>) {
@@ -25,7 +25,9 @@ fn describe(id: Str, instrument: Instrument) -> InstrumentResponse {
 
 fn read_instrument(body: http.Body, sent: http.Later<Instrument>) -> Instrument {
   // allow(mass-assignment): the manager sets every field, and the id is only in the key.
-  sent.read() catch refusal { fail places.reword<Instrument>(refusal, body.bytes) }
+  sent.read() catch refusal {
+    fail decimal_rewording.reword<Instrument>(refusal, body.bytes)
+  }
 }
 
 fn create(
