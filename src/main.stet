@@ -52,6 +52,7 @@ import ./planner
 import ./privacy
 import ./scan { Margin, Microns }
 import ./state { database, SavedPlan }
+import ./tile_routes
 
 // A saved plan can only be read for its owner, once they've signed in or in a change that's made
 // for them. That takes this claim and those in src/access.stet.
@@ -76,6 +77,7 @@ claim before private_rows.Private<SavedPlan>.new(_, saved) {
 fn add_routes(edit router: http.Router<Text>, sender: smtp.Address) {
   account_routes.add_routes(edit router)
   plan_routes.add_routes(edit router)
+  tile_routes.add_routes(edit router)
   instrument_routes.add_routes(edit router)
   booking_routes.add_routes(edit router)
   router.background(() => account_mail.send_codes(sender))

@@ -1,4 +1,4 @@
-// The routes for each user's saved plans.
+// The routes that save, list, sum up and delete each user's plans.
 import error
 import json { Json }
 import server/http { Created, Reply, Request, Response, SignedIn }
@@ -13,16 +13,13 @@ import ./margin
 import ./names { Name }
 import ./paging { PageQuery }
 import ./planner
-import ./queries
 import ./scan { Scan }
 import ./state { database, max_plans, SavedPlan, too_many_plans }
-import ./stretch { Stretch }
 
 pub fn add_routes(edit router: http.Router<Text>) {
   router.write("POST /plans", create)
   router.read("GET /plans", list)
   router.read("GET /plans/:id", show)
-  router.read("GET /plans/:id/tiles", run)
   router.write("DELETE /plans/:id", delete)
 }
 
@@ -171,39 +168,6 @@ fn list(caller: SignedIn<Text>, request: Request, query: PageQuery) -> PlansResp
 
 fn show(caller: SignedIn<Text>, id: Str) -> PlanResponse {
   describe(id, access.plan(database.state(), access.viewer_for(caller), id))
-}
-
-data RunResponse is Json { name: Text, rows: Int, columns: Int, tiles: List<planner.Tile> }
-
-fn run_as_json(saved: SavedPlan, stretch: Stretch) -> Text {
-  // This returns only for a scan that can be planned, and what it writes reads back as that run,
-  // with just the tiles that were asked for.
-  claim planner.run(saved.scan) returns planned
-    and succeeds == (stretch.pick(planned.tiles) succeeds)
-  claim if succeeds {
-    planner.run(saved.scan) returns planned
-      and stretch.pick(planned.tiles) returns tiles
-      and json.spells(result, RunResponse {
-        name: saved.name,
-        rows: planned.rows,
-        columns: planned.columns,
-        tiles,
-      })
-  }
-
-  planned = planner.run(saved.scan) catch _ { panic("only a scan that can be planned is saved") }
-  planner.Run { rows, columns, tiles } = take planned
-  json.encode(RunResponse { name: saved.name, rows, columns, tiles: stretch.pick(tiles) })
-}
-
-// A large plan is many megabytes of JSON, so other requests are served while it's worked out.
-fn run(caller: SignedIn<Text>, request: Request, id: Str, query: http.Later<Stretch>) -> Response {
-  saved = access.plan(database.state(), access.viewer_for(caller), id)
-
-  // Someone else's plan gets 404, whatever is asked of it.
-  queries.refuse_unknown(request, ["first", "count"])
-  stretch = query.read()
-  http.json(200, request.compute(() => run_as_json(saved, stretch)))
 }
 
 fn delete(caller: SignedIn<Text>, request: Request, id: Str) -> Response {
