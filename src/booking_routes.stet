@@ -4,10 +4,11 @@ import json { Json }
 import server/http { Request, Response, SignedIn }
 import server/verbs { Verbs }
 import ./access
-import ./booking { Booking, ExposureMs, TooLong, max_bookings }
+import ./booking { Booking, ExposureMs, TooLong }
 import ./instrument { Instrument }
 import ./planner
 import ./queries
+import ./refusals
 import ./scan { Scan }
 import ./state { database }
 import ./stretch { Place }
@@ -24,26 +25,6 @@ data BookingsQuery is http.Query {
 }
 
 data BookingsResponse is Json { bookings: List<Booking>, total_minutes: Int }
-
-// As in the margin's refusal, floats are written without trailing zeros.
-fn travel_error(beyond: BeyondTravel) -> error.Error {
-  (lowest, highest) = (F64(beyond.lowest), F64(beyond.highest))
-  (low, high) = (F64(beyond.allowed.min), F64(beyond.allowed.max))
-  error.new(
-    422,
-    "Along {beyond.axis}, the tiles need {lowest} to {highest} µm, and the allowed range is {low} to {high} µm.",
-    code: "beyond_travel",
-  )
-}
-
-fn too_long_error(too_long: TooLong) -> error.Error {
-  match too_long {
-    :for_one_booking =>
-      error.new(422, "The setup and one tile don't fit in a booking.", code: "too_long")
-    :for_all_bookings =>
-      error.new(422, "The plan would take more than {max_bookings} bookings.", code: "too_long")
-  }
-}
 
 fn bookings_as_json(
   scan: Scan,
@@ -74,8 +55,8 @@ fn bookings_as_json(
 
   bookings = booking.book_from(planned.tiles, first, instrument, exposure_ms) catch refusal {
     fail match refusal {
-      BeyondTravel(beyond) => travel_error(beyond)
-      TooLong(too_long) => too_long_error(too_long)
+      BeyondTravel(beyond) => refusals.beyond_travel(beyond)
+      TooLong(too_long) => refusals.too_long(too_long)
     }
   }
 

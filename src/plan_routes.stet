@@ -5,14 +5,14 @@ import server/http { Created, Reply, Request, Response, SignedIn }
 import server/private_rows { Private }
 import server/verbs { Verbs }
 import ./access
-import ./agreement { Disagreement }
+import ./agreement
 import ./decimal_rewording
 import ./focus { Height }
-import ./grid { max_tiles }
 import ./margin
 import ./names { Name }
 import ./paging { PageQuery }
 import ./planner
+import ./refusals
 import ./scan { Scan }
 import ./state { database, max_plans, SavedPlan, too_many_plans }
 
@@ -37,38 +37,6 @@ data PlanResponse is Json {
   highest_z: Height,
 }
 
-fn refusal_error(refusal: planner.Refusal) -> error.Error {
-  match refusal {
-    :too_many_tiles =>
-      error.new(422, "A plan can have at most {max_tiles} tiles.", code: "too_many_tiles")
-    :focus_points_in_line =>
-      error.new(422, "The focus points can't all be in one line.", code: "focus_points_in_line")
-    :focus_out_of_range =>
-      error.new(422, "A tile's focus height would be beyond a metre.", code: "focus_out_of_range")
-  }
-}
-
-// These are floats so that they're written without trailing zeros. Each has few enough digits to
-// come out exactly.
-fn margin_error(beyond: margin.BeyondMargin) -> error.Error {
-  (lowest, highest) = (F64(beyond.lowest_z), F64(beyond.highest_z))
-  (low, high) = (F64(beyond.lowest_allowed), F64(beyond.highest_allowed))
-  error.new(
-    422,
-    "The tiles' focus heights would be {lowest} to {highest} µm, and the allowed range is {low} to {high} µm. Measure points nearer the region's corners.",
-    code: "focus_beyond_margin",
-  )
-}
-
-fn disagreement_error(furthest: Disagreement) -> error.Error {
-  (distance, limit) = (F64(furthest.distance), F64(furthest.limit))
-  error.new(
-    422,
-    "scan.focus_points[{furthest.point}] is {distance} µm from the fitted plane, and the limit is {limit} µm. Check every point, since the wrong one may be another.",
-    code: "focus_points_disagree",
-  )
-}
-
 // Fails with 422 if the scan can't be planned.
 fn describe(id: Str, saved: SavedPlan) -> PlanResponse {
   claim succeeds == planner.can_be_planned(saved.scan)
@@ -80,7 +48,7 @@ fn describe(id: Str, saved: SavedPlan) -> PlanResponse {
       and (result.lowest_z, result.highest_z) == (summary.lowest_z, summary.highest_z)
   }
 
-  outline = planner.outline(saved.scan) catch refusal { fail refusal_error(refusal) }
+  outline = planner.outline(saved.scan) catch refusal { fail refusals.cannot_be_planned(refusal) }
   PlanResponse {
     id,
     name: saved.name,
@@ -139,10 +107,10 @@ fn save(caller: SignedIn<Text>, request: Request, new: NewPlan) -> Response {
 
     focus_margin = margin.current()
     agreement.check(saved.scan.focus_points, focus_margin) catch furthest {
-      fail disagreement_error(furthest)
+      fail refusals.points_disagree(furthest)
     }
 
-    margin.check(saved.scan, focus_margin) catch beyond { fail margin_error(beyond) }
+    margin.check(saved.scan, focus_margin) catch beyond { fail refusals.beyond_margin(beyond) }
     state.plans.insert(viewer.key(id), Private(tx.user_id, saved))
     Created(described).respond()
   })
