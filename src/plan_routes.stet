@@ -11,9 +11,9 @@ import ./focus { Height }
 import ./margin
 import ./names { Name }
 import ./paging { PageQuery }
-import ./planner
+import ./planner { Outline }
 import ./refusals
-import ./scan { Scan }
+import ./scan { Margin, Scan }
 import ./state { database, max_plans, SavedPlan, too_many_plans }
 
 pub fn add_routes(edit router: http.Router<Text>) {
@@ -38,17 +38,43 @@ data PlanResponse is Json {
 }
 
 // Fails with 422 if the scan can't be planned.
-fn describe(id: Str, saved: SavedPlan) -> PlanResponse {
-  claim succeeds == planner.can_be_planned(saved.scan)
-  claim if succeeds {
-    planner.outline(saved.scan) returns summary
-      and result.scan == saved.scan
-      and (result.rows, result.columns) == (summary.rows, summary.columns)
-      and result.tile_count == summary.rows * summary.columns
-      and (result.lowest_z, result.highest_z) == (summary.lowest_z, summary.highest_z)
+fn outline_of(scan: Scan) -> Outline {
+  claim succeeds == planner.can_be_planned(scan)
+  claim if succeeds { planner.outline(scan) returns result }
+
+  planner.outline(scan) catch refusal { fail refusals.cannot_be_planned(refusal) }
+}
+
+// Refuses a new plan for the first of these reasons that applies, or else returns its outline.
+fn admit(scan: Scan, plans_saved: Int, focus_margin: Margin) -> Outline {
+  claim succeeds
+    == (planner.can_be_planned(scan)
+      and plans_saved < 10_000
+      and agreement.is_kept(scan.focus_points, focus_margin)
+      and margin.is_kept(scan, focus_margin))
+  claim if succeeds { planner.outline(scan) returns result }
+
+  outline = outline_of(scan)
+
+  // `State.rules` refuses this too, but only after the checks below.
+  if plans_saved >= max_plans { fail error.conflict("{too_many_plans}") }
+
+  agreement.check(scan.focus_points, focus_margin) catch furthest {
+    fail refusals.points_disagree(furthest)
   }
 
-  outline = planner.outline(saved.scan) catch refusal { fail refusals.cannot_be_planned(refusal) }
+  margin.check(scan, focus_margin) catch beyond { fail refusals.beyond_margin(beyond) }
+  outline
+}
+
+fn describe(id: Str, saved: SavedPlan, outline: Outline) -> PlanResponse {
+  proved require planner.outline(saved.scan) returns outline
+  claim planner.outline(saved.scan) returns summary
+    and result.scan == saved.scan
+    and (result.rows, result.columns) == (summary.rows, summary.columns)
+    and result.tile_count == summary.rows * summary.columns
+    and (result.lowest_z, result.highest_z) == (summary.lowest_z, summary.highest_z)
+
   PlanResponse {
     id,
     name: saved.name,
@@ -96,23 +122,12 @@ fn save(caller: SignedIn<Text>, request: Request, new: NewPlan) -> Response {
   }
 
   database.write(request, caller, (state, tx) => {
+    outline = admit(new.scan, state.plans.count_under(tx.user_id), margin.current())
     viewer = access.writer_for(tx)
     id = tx.new_id()
     saved = SavedPlan { name: new.name, created_at: tx.now, scan: new.scan }
-    described = describe(id, saved)
-
-    // `State.rules` refuses this too, but only afterwards, and it has to come before the checks
-    // below.
-    if state.plans.count_under(tx.user_id) >= max_plans { fail error.conflict("{too_many_plans}") }
-
-    focus_margin = margin.current()
-    agreement.check(saved.scan.focus_points, focus_margin) catch furthest {
-      fail refusals.points_disagree(furthest)
-    }
-
-    margin.check(saved.scan, focus_margin) catch beyond { fail refusals.beyond_margin(beyond) }
     state.plans.insert(viewer.key(id), Private(tx.user_id, saved))
-    Created(described).respond()
+    Created(describe(id, saved, outline)).respond()
   })
 }
 
@@ -135,7 +150,8 @@ fn list(caller: SignedIn<Text>, request: Request, query: PageQuery) -> PlansResp
 }
 
 fn show(caller: SignedIn<Text>, id: Str) -> PlanResponse {
-  describe(id, access.plan(database.state(), access.viewer_for(caller), id))
+  saved = access.plan(database.state(), access.viewer_for(caller), id)
+  describe(id, saved, outline_of(saved.scan))
 }
 
 fn delete(caller: SignedIn<Text>, request: Request, id: Str) -> Response {
