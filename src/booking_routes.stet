@@ -48,11 +48,7 @@ fn bookings_as_json(
   }
 
   planned = planner.run(scan) catch _ { panic("only a scan that can be planned is saved") }
-  if first >= planned.tiles.size {
-    beyond = error.bad_request("must be 0 to {planned.tiles.size - 1}, the plan's last tile")
-    fail error.with_field(beyond, "first")
-  }
-
+  stretch.check_first(first, planned.tiles.size)
   bookings = booking.book_from(planned.tiles, first, instrument, exposure_ms) catch refusal {
     fail match refusal {
       BeyondTravel(beyond) => refusals.beyond_travel(beyond)
@@ -71,8 +67,7 @@ fn show(
   id: Str,
   sent: http.Later<BookingsQuery>,
 ) -> Response {
-  queries.refuse_unknown(request, ["instrument", "exposure_ms", "first"])
-  query = sent.read()
+  query = queries.read(request, sent)
   state = database.state()
   saved = access.plan(state, access.viewer_for(caller), id)
   instrument = error.found(state.instruments.get(query.instrument))

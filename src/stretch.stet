@@ -1,8 +1,10 @@
-// Picks out part of a plan's tiles, such as those of one booking.
+// Checks the part of a plan that a query asks for: a stretch of its tiles, such as one booking's,
+// or all that are left from some tile on.
 import error
 import server/http
 import ./planner { Tile }
 
+// A tile's position in the plan's order, from 0.
 pub type Place = Int where it >= 0
 type Count = Int where it >= 1
 
@@ -29,4 +31,14 @@ pub fn Stretch.pick(self, take tiles: List<Tile>) -> List<Tile> {
   }
 
   copy tiles[first..first + count]
+}
+
+// Fails with 400 unless the plan has a tile at this place.
+pub fn check_first(first: Place, tile_count: Size) {
+  claim succeeds == (first < tile_count)
+
+  if first >= tile_count {
+    beyond = error.bad_request("must be 0 to {tile_count - 1}, the plan's last tile")
+    fail error.with_field(beyond, "first")
+  }
 }

@@ -34,11 +34,10 @@ fn tiles_as_json(saved: SavedPlan, stretch: Stretch) -> Text {
 }
 
 // A large plan is many megabytes of JSON, so other requests are served while it's worked out.
-fn show(caller: SignedIn<Text>, request: Request, id: Str, query: http.Later<Stretch>) -> Response {
+fn show(caller: SignedIn<Text>, request: Request, id: Str, sent: http.Later<Stretch>) -> Response {
   saved = access.plan(database.state(), access.viewer_for(caller), id)
 
   // Someone else's plan gets 404, whatever is asked of it.
-  queries.refuse_unknown(request, ["first", "count"])
-  stretch = query.read()
+  stretch = queries.read(request, sent)
   http.json(200, request.compute(() => tiles_as_json(saved, stretch)))
 }
