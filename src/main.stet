@@ -1,6 +1,16 @@
-// A service that plans tiled microscope scans. planner.stet works out the tiles, and booking.stet
-// their bookings. The files that end in _routes have the routes, state.stet has the data, and
-// access.stet says who may see it.
+// A service that plans tiled microscope scans.
+//
+// Where things are:
+// - planner.stet works out a scan's tiles, and booking.stet their bookings on an instrument.
+//   margin.stet and agreement.stet check a new plan's focus.
+// - The routes are in account_routes.stet, plan_routes.stet, tile_routes.stet,
+//   instrument_routes.stet and booking_routes.stet. queries.stet, stretch.stet and paging.stet read
+//   and check their queries.
+// - refusals.stet words the refusals of a plan and of its bookings. account_rewording.stet and
+//   decimal_rewording.stet only reword some of the libraries'.
+// - state.stet has the data, access.stet says who may see a plan, and managers.stet says who is a
+//   manager.
+// - scenes/ tests the running server, with a file for each subject.
 //
 // What must never happen, and what stops it:
 // - A scan has a gap, too little overlap, a jump or a wrong focus height. The claims on
