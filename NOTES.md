@@ -26,16 +26,14 @@
 - A scan is refused for the first of these that applies, and isn't saved: 400 if it's malformed or
   out of range, 422 `too_many_tiles`, 422 `focus_points_in_line`, 422 `focus_out_of_range`, 409 if
   the user has 10,000 plans, 422 `focus_points_disagree`, and 422 `focus_beyond_margin`.
-- The overlap is a length, the same along both axes. It may be zero, and has to be less than both
-  sides of the field of view.
+- The overlap is the same along both axes. It may be zero, and has to be less than both sides of the
+  field of view.
 - Even rows run towards higher x, and odd rows run back.
 - The limit of a metre and the margin apply to a focus height once it's rounded.
 - A length's value decides how many decimal places it has, so 50.12300 and 5.0123e1 have three. The
   same goes for `FOCUS_MARGIN`.
 - A `FOCUS_MARGIN` that isn't allowed, even an empty one, stops the server before its data is
   touched.
-- For a sample that was remounted, the user sends the saved scan with new points, which makes a new
-  plan.
 - A plan's name has 1 to 200 characters, and needn't be unique. Plans are listed newest first.
 - Someone else's plan gets 404, as if it didn't exist, even for a manager.
 - Tiles are refused for the first of these that applies: 404 for the plan, 400 for an unknown
@@ -55,8 +53,8 @@
   parameter.
 - A tile exactly at a limit of travel is accepted, and its field's edge may be beyond it. The
   refusal names the first of x, y and z that's outside, with the range needed and the range allowed.
-- A booking that's exactly full fits.
-- Another split into as few bookings might have more straight seams.
+- A booking that's exactly full fits. Another split into as few bookings might have more straight
+  seams.
 
 ### Accounts and mail
 - An address that mail can't be sent to, such as one with `%` or `!` before its `@`, gets 400 with
@@ -70,12 +68,12 @@
   user has an unused code that's under ten minutes old.
 - A mail that fails is tried again for three days, unless the relay refuses it for good. Only the
   server's log says that it was given up.
-- Setting a user's password, or removing them, ends their sessions. Removing them deletes their
-  plans.
+- Setting a user's password, or removing them, ends their sessions.
 - A manager who tries to remove themselves, or one who wasn't added before them, gets 403
   `outranked`, with a message that says who can.
 - A removed manager's address is kept for good, as a hash. They can still be invited as a user.
 
 ### Any route
 - A query parameter's name is compared once it's decoded, and case counts.
+- A request's body has at most 65,536 bytes, and a larger one gets 413 `too_large`.
 - A refusal's `message` is in words, and is never just its `error`.
