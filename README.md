@@ -270,15 +270,15 @@ Two limits apply only if an older version of this program has used your data:
 - It finishes without a panic, unless it runs out of memory, time or stack.
 
 **These are proved of bookings,** for the tiles from `first` on:
-- They're refused only if a tile is beyond the limits of travel, which is always refused, or if no
-  100 bookings would do.
-- They image every tile once, in order, and end where "Where a booking ends" says.
+- They're refused exactly when a tile is beyond the limits of travel, or no 100 bookings would do.
+- They image every tile once, in order. One stops partway along a row only if it's full, and either
+  holds no row's end or would cost a booking by stopping at one.
 - Each has its exact duration, in the fewest slots, and is no longer than the instrument allows.
 - No fewer bookings would do, and working them out doesn't panic.
 
 **These are proved of the server,** if its library and sign-in are right:
-- A plan is saved as it was sent, and only if it can be run and passes both checks on its focus.
-  Those checks refuse no other scan.
+- No plan is saved unless it's just as it was sent, can be run and passes both checks on its focus.
+  Each check refuses just the scans that "Plan a scan" describes.
 - The JSON that's made for tiles or bookings has exactly those that were asked for.
 - Only a manager can change instruments.
 - No route edits a saved plan, or makes or changes someone else's, though removing a user has theirs
